@@ -1,0 +1,41 @@
+// These tests run the real main on a simulated network and clock.
+import server/scenarios { checkpoint, send_sigterm, udp_connect_to, write_bytes }
+import ./samples { tables_json }
+
+with scenarios
+
+fn with_server(scenario: fn()) {
+  scenarios.run(
+    main,
+    settings: ["--listen", "127.0.0.1:8090", "--tables", "tables.json"],
+    files: [("tables.json", tables_json)],
+    scenario,
+  )
+}
+
+// Sends one datagram from the named handheld, and returns the reply, or "" if none comes.
+fn ask(handheld: Str, packet: [u8]) -> Text {
+  udp_connect_to(handheld, 8090)
+  write_bytes(handheld, packet, 1s).bytes().utf8_lossy()
+}
+
+test "a pump that isn't in the tables is named" {
+  with_server(() => {
+    expect ask("ann", "PLAN 7 steam\n") == "UNKNOWN 7\npump steam\n"
+  })
+}
+
+test "a datagram that isn't a request gets no reply" {
+  with_server(() => {
+    expect ask("ann", "UNKNOWN 7\npump steam\n") == ""
+    expect ask("ann", [0, 1, 255]) == ""
+  })
+}
+
+test "the server stops at once when it's told to" {
+  with_server(() => {
+    since = checkpoint()
+    send_sigterm()
+    expect since.exit_codes() == [0] and checkpoint().at - since.at < 1000
+  })
+}
