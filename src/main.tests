@@ -21,7 +21,15 @@ fn ask(handheld: Str, packet: [u8]) -> Text {
 
 test "a pump that isn't in the tables is named" {
   with_server(() => {
-    expect ask("ann", "PLAN 7 steam\n") == "UNKNOWN 7\npump steam\n"
+    expect ask("ann", "PLAN 7 steam\nhose pump a 1 100 0\nnozzle a tip-10 open")
+      == "UNKNOWN 7\npump steam\n"
+  })
+}
+
+test "a request that can't be read is told why, however large it is" {
+  with_server(() => {
+    expect ask("ann", "PLAN 7 mini\nvalve") == "INVALID 7\nline 2: expected hose or nozzle\n"
+    expect ask("ann", "PLAN 8 mini".pad_end(9000)) == "INVALID 8\nthe packet is over 8192 bytes\n"
   })
 }
 

@@ -3,3 +3,10 @@
 pub type Psi = Decimal(3)
 pub type Gpm = Int  // US gallons a minute
 pub type Feet = Int
+
+// The server's limits, which are far beyond any real hose lay.
+pub const max_total_length = 100_000
+pub const max_height = 30_000
+
+pub type Length = Feet where 0 <= it <= max_total_length
+pub type Height = Feet where -max_height <= it <= max_height  // above the first pump

@@ -28,7 +28,7 @@ def check_bad_tables():
 
 
 def check_requests():
-    assert ask("PLAN 7 steam\n") == "UNKNOWN 7\npump steam\n"
+    assert ask("PLAN 7 mini".ljust(65507)) == "INVALID 7\nthe packet is over 8192 bytes\n"
 
 
 check_bad_tables()

@@ -1,0 +1,150 @@
+// Reads the layout that a handheld sends, with its equipment still known only by name:
+//
+//     PLAN ID PUMP [SPARE]
+//     hose FROM TO KIND LENGTH HEIGHT
+//     nozzle POINT MODEL open|shut
+import ./units { Height, Length, max_height, max_total_length }
+
+const max_packet_size = 8192
+const max_id_size = 64
+const max_stretches = 200
+
+pub const first_pump_name = "pump"
+pub const second_pump_name = "pump2"
+
+pub data NozzleLine { model: Text, is_open: Bool }
+
+// One stretch, and what's at its far end. `from` is the number of a point. The pump is point 0,
+// and each stretch ends at the next number.
+pub data HoseLine {
+  from: Size,
+  to: Text,
+  kind: Text,
+  length: Length,
+  height: Height,
+  nozzle: NozzleLine? = none,
+}
+
+pub type Request {
+  pub readonly pump: Text,
+  pub readonly spare: Text,
+  pub readonly hoses: List<HoseLine> = [],
+}
+  // Each stretch starts at an earlier point, so they form a tree with the pump at its root.
+  claim every index, hose in @hoses { hose.from <= index }
+
+pub data Invalid { reason: Text }
+
+// Returns the id that the reply repeats, or none if the packet isn't a request at all. A missing or
+// overlong id is "?".
+pub fn reply_id(packet: [u8]) -> Text? {
+  (first_line, _) = packet.cut('\n')
+  if try first_line.words().first() != "PLAN" { return none }
+  match first_line.words().get(1) {
+    some(id) if id.size <= max_id_size => id.utf8_lossy()
+    else => "?"
+  }
+}
+
+pub fn parse(packet: [u8]) -> Request {
+  if packet.size > max_packet_size {
+    fail Invalid { reason: "the packet is over {max_packet_size} bytes" }
+  }
+
+  text = packet.utf8() else fail Invalid { reason: "the packet isn't UTF-8" }
+  (header, body) = text.cut('\n')
+  var request = parse_header(header)
+  for index, line in (body else "").lines() {
+    request.add_line(line) catch e { fail Invalid { reason: "line {index + 2}: {e.reason}" } }
+  }
+
+  request.check_whole()
+  request
+}
+
+fn parse_header(line: Str) -> Request {
+  (id, pump, spare) = match line.words().list() {
+    ["PLAN", word, model] => (word, model, model)
+    ["PLAN", word, model, other] => (word, model, other)
+    else => fail Invalid { reason: "line 1: expected PLAN ID PUMP [SPARE]" }
+  }
+
+  if id.size > max_id_size {
+    fail Invalid { reason: "line 1: the id is over {max_id_size} bytes" }
+  }
+
+  Request { pump, spare }
+}
+
+fn Request.add_line(edit self, line: Str) {
+  match line.words().list() {
+    [] => {}
+    ["hose", from, to, kind, length, height] => @add_hose(from, to, kind, length, height)
+    ["hose", ..] => fail Invalid { reason: "expected hose FROM TO KIND LENGTH HEIGHT" }
+    ["nozzle", point, model, "open"] => @add_nozzle(point, NozzleLine { model, is_open: true })
+    ["nozzle", point, model, "shut"] => @add_nozzle(point, NozzleLine { model, is_open: false })
+    ["nozzle", ..] => fail Invalid { reason: "expected nozzle POINT MODEL open|shut" }
+    else => fail Invalid { reason: "expected hose or nozzle" }
+  }
+}
+
+fn parse_length(word: Str) -> Length {
+  if word.to_int() is some(feet) and 1 <= feet <= max_total_length { return feet }
+  fail Invalid { reason: "a length is 1 to {max_total_length} whole feet" }
+}
+
+fn parse_height(word: Str) -> Height {
+  if word.to_int() is some(feet) and Height.of(feet) is some(height) { return height }
+  fail Invalid { reason: "a height is {-max_height} to {max_height} whole feet" }
+}
+
+fn Request.hose_ending_at(self, name: Str) -> Size {
+  @hoses.find_where(hose => hose.to == name)
+    else fail Invalid { reason: "no earlier hose ends at {name}" }
+}
+
+fn Request.add_hose(edit self, start: Str, to: Str, kind: Str, length_word: Str, height_word: Str) {
+  if @hoses.size >= max_stretches { fail Invalid { reason: "over {max_stretches} stretches" } }
+  from = if start == first_pump_name { 0 } else { @hose_ending_at(start) + 1 }
+  if to == first_pump_name or to == second_pump_name or @hoses.any(hose => hose.to == to) {
+    fail Invalid { reason: "the name {to} is taken" }
+  }
+
+  length = parse_length(length_word)
+  height = parse_height(height_word)
+  start_height = if from == 0 { 0 } else { @hoses[from - 1].height }
+  rise = (height - start_height).abs()
+  if rise > length {
+    fail Invalid { reason: "{length} feet of hose can't span {rise} feet of height" }
+  }
+
+  @hoses.push(HoseLine { from, to, kind, length, height })
+}
+
+fn Request.add_nozzle(edit self, point: Str, take nozzle: NozzleLine) {
+  index = @hose_ending_at(point)
+  if @hoses[index].nozzle is not none { fail Invalid { reason: "{point} already has a nozzle" } }
+  @hoses[index].nozzle = nozzle
+}
+
+// Checks what no single line shows. A hose that leads nowhere is likelier to have lost its nozzle's
+// line than to be capped, and leaving out that flow would approve too low a setting.
+fn Request.check_whole(self) {
+  if @hoses.sum(hose => hose.length) > max_total_length {
+    fail Invalid { reason: "over {max_total_length} feet of hose" }
+  }
+
+  for index, hose in @hoses {
+    goes_on = @hoses.any(next => next.from == index + 1)
+    has_nozzle = hose.nozzle is not none
+    if goes_on and has_nozzle {
+      fail Invalid { reason: "a hose leaves the nozzle at {hose.to}" }
+    }
+
+    if not goes_on and not has_nozzle { fail Invalid { reason: "{hose.to} has no nozzle" } }
+  }
+
+  if not @hoses.any(hose => hose.nozzle?.is_open == true) {
+    fail Invalid { reason: "no nozzle is open" }
+  }
+}

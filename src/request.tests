@@ -1,0 +1,79 @@
+fn complaint(packet: [u8]) -> Text? {
+  _ = parse(packet) catch e { return e.reason }
+  none
+}
+
+// A chain of stretches with one nozzle at its end.
+fn chain(stretches: Int, length: Int) -> Text {
+  var packet = "PLAN 1 mini\nhose pump 1 1 {length} 0\n"
+  for point in 1..stretches { packet.add("hose {point} {point + 1} 1 {length} 0\n") }
+  packet + "nozzle {stretches} tip-10 open\n"
+}
+
+test "a branching layout is read, whatever its spacing and line endings" {
+  request = parse(
+    "PLAN 7 portable mini\r\nhose pump wye 1.5 500 40\r\n\r\n hose  wye a\t1 200 -10\n"
+      + "nozzle a tip-10 open\nhose wye b 0.75 100 140\nnozzle b mop-5 shut"
+  )
+  expect request.pump == "portable" and request.spare == "mini"
+
+  open = NozzleLine { model: "tip-10", is_open: true }
+  shut = NozzleLine { model: "mop-5", is_open: false }
+  expect request.hoses == [
+    HoseLine { from: 0, to: "wye", kind: "1.5", length: 500, height: 40 },
+    HoseLine { from: 1, to: "a", kind: "1", length: 200, height: -10, nozzle: open },
+    HoseLine { from: 1, to: "b", kind: "0.75", length: 100, height: 140, nozzle: shut },
+  ]
+}
+
+test "the spare is of the first pump's model, unless it's named" {
+  expect parse(chain(1, 100)).spare == "mini"
+}
+
+expect reply_id("PLAN 7 mini\n") == "7"
+expect reply_id("PLAN\nhose") == "?"
+expect reply_id("PLAN {"7".repeat(65)} mini") == "?"
+expect reply_id("PLANS 7 mini") is none
+expect reply_id("") is none
+
+expect complaint("PLAN 7") == "line 1: expected PLAN ID PUMP [SPARE]"
+expect complaint("PLAN {"7".repeat(65)} mini") == "line 1: the id is over 64 bytes"
+expect complaint(concat(["PLAN 7 ", [255]])) == "the packet isn't UTF-8"
+
+test "a bad line is refused by its number" {
+  (line, reason) = each(
+    ("valve a", "expected hose or nozzle"),
+    ("hose pump b 1 100", "expected hose FROM TO KIND LENGTH HEIGHT"),
+    ("nozzle a tip-10 ajar", "expected nozzle POINT MODEL open|shut"),
+    ("hose b b 1 100 0", "no earlier hose ends at b"),
+    ("hose pump a 1 100 0", "the name a is taken"),
+    ("hose a pump 1 100 0", "the name pump is taken"),
+    ("hose a pump2 1 100 0", "the name pump2 is taken"),
+    ("hose pump b 1 0 0", "a length is 1 to 100000 whole feet"),
+    ("hose pump b 1 99.5 0", "a length is 1 to 100000 whole feet"),
+    ("hose pump b 1 99999999999999999999 0", "a length is 1 to 100000 whole feet"),
+    ("hose pump b 1 40000 -30001", "a height is -30000 to 30000 whole feet"),
+    ("hose a b 1 100 -51", "100 feet of hose can't span 101 feet of height"),
+    ("nozzle pump tip-10 open", "no earlier hose ends at pump"),
+    ("nozzle a tip-30 shut", "a already has a nozzle"),
+  )
+  packet = "PLAN 7 mini\nhose pump a 1 100 50\nnozzle a tip-10 open\n{line}"
+  expect complaint(packet) == "line 4: {reason}"
+}
+
+test "a layout that isn't whole is refused" {
+  start = "PLAN 7 mini\nhose pump a 1 100 50\n"
+  expect complaint("PLAN 7 mini") == "no nozzle is open"
+  expect complaint(start + "nozzle a tip-10 shut") == "no nozzle is open"
+  expect complaint(start) == "a has no nozzle"
+  expect complaint(start + "nozzle a tip-10 open\nhose a b 1 100 0\nnozzle b tip-10 open")
+    == "a hose leaves the nozzle at a"
+}
+
+test "a request may reach each limit, but not pass it" {
+  expect complaint(chain(200, 500)) is none
+  expect complaint(chain(201, 100)) == "line 202: over 200 stretches"
+  expect complaint(chain(11, 9091)) == "over 100000 feet of hose"
+  expect complaint(chain(1, 100).pad_end(8192)) is none
+  expect complaint(chain(1, 100).pad_end(8193)) == "the packet is over 8192 bytes"
+}
