@@ -1,4 +1,6 @@
 // Turns a request's packet into its reply.
+import ./equipment
+import ./reply
 import ./request
 import ./tables { Tables }
 
@@ -6,7 +8,7 @@ import ./tables { Tables }
 // would never stop.
 pub fn answer(tables: Tables, packet: [u8]) -> Text? {
   id = try request.reply_id(packet)
-  asked = request.parse(packet) catch e { return "INVALID {id}\n{e.reason}\n" }
-  if not tables.pumps.has(asked.pump) { return "UNKNOWN {id}\npump {asked.pump}\n" }
+  asked = request.parse(packet) catch problem { return reply.invalid(id, problem) }
+  _ = equipment.equip(tables, asked) catch names { return reply.unknown(id, names) }
   "REFUSED {id}\n"
 }

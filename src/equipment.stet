@@ -1,0 +1,95 @@
+// Looks a request's equipment up in the tables, by its exact names.
+import ./layout { Layout, Point, Stretch }
+import ./request { HoseLine, Request, first_pump_name }
+import ./tables { Tables }
+
+// The names that the tables lack, in the order of the request.
+pub data Unknown { pumps: Set<Text>, hoses: Set<Text>, nozzles: Set<Text> }
+
+spec fn is_listed(tables: Tables, line: HoseLine) -> Bool {
+  tables.hoses.has(line.kind)
+    and if line.nozzle is some(nozzle) { tables.nozzles.has(nozzle.model) } else { true }
+}
+
+// The point is as the line describes it, and has the tables' own figures for its equipment.
+spec fn is_as_asked(tables: Tables, line: HoseLine, point: Point) -> Bool {
+  feed = point.feed else return false
+  point.name == line.to
+    and point.height == line.height
+    and feed.from == line.from
+    and feed.length == line.length
+    and tables.hoses.get(line.kind) == feed.hose.value
+    and match line.nozzle {
+      some(asked) if asked.is_open =>
+        point.open_nozzle is some(nozzle) and tables.nozzles.get(asked.model) == nozzle
+      else => point.open_nozzle is none
+    }
+}
+
+pub fn equip(tables: Tables, asked: Request) -> Layout {
+  claim succeeds
+    == (tables.pumps.has(asked.pump)
+      and tables.pumps.has(asked.spare)
+      and every line in asked.hoses { is_listed(tables, line) })
+  claim if fails unknown { unknown == unknown_names(tables, asked) }
+  claim if succeeds {
+    tables.pumps.get(asked.pump) == result.pump
+      and tables.pumps.get(asked.spare) == result.spare
+      and result.points.size == asked.hoses.size + 1
+      and result.points[0].height == 0
+      and every index, line in asked.hoses { is_as_asked(tables, line, result.points[index + 1]) }
+  }
+
+  pump = tables.pumps.get(asked.pump) else fail unknown_names(tables, asked)
+  spare = tables.pumps.get(asked.spare) else fail unknown_names(tables, asked)
+  var points: List<Point> = [Point { name: first_pump_name, height: 0 }]
+  for line in asked.hoses {
+    points.push(far_end(tables, line) else fail unknown_names(tables, asked))
+  }
+
+  Layout(pump, spare, points)
+}
+
+fn far_end(tables: Tables, line: HoseLine) -> Point? {
+  claim (result is not none) == is_listed(tables, line)
+  claim if result is some(point) { is_as_asked(tables, line, point) }
+
+  hose = try tables.hoses.get(line.kind)
+  feed = Stretch { from: line.from, hose: Frozen.of(copy hose), length: line.length }
+  var point = Point { name: line.to, height: line.height, feed }
+  if line.nozzle is some(asked) {
+    nozzle = try tables.nozzles.get(asked.model)
+    if asked.is_open { point.open_nozzle = nozzle }
+  }
+
+  point
+}
+
+fn unknown_names(tables: Tables, asked: Request) -> Unknown {
+  claim every name: Text {
+    result.pumps.has(name)
+      == (not tables.pumps.has(name) and (name == asked.pump or name == asked.spare))
+  }
+
+  claim every name: Text {
+    result.hoses.has(name)
+      == (not tables.hoses.has(name) and any line in asked.hoses { line.kind == name })
+  }
+
+  claim every name: Text {
+    result.nozzles.has(name)
+      == (not tables.nozzles.has(name) and any line in asked.hoses { line.nozzle?.model == name })
+  }
+
+  var pumps = Set<Text>(), hoses = Set<Text>(), nozzles = Set<Text>()
+  if not tables.pumps.has(asked.pump) { pumps.add(asked.pump) }
+  if not tables.pumps.has(asked.spare) { pumps.add(asked.spare) }
+  for line in asked.hoses {
+    if not tables.hoses.has(line.kind) { hoses.add(line.kind) }
+    if line.nozzle is some(nozzle) and not tables.nozzles.has(nozzle.model) {
+      nozzles.add(nozzle.model)
+    }
+  }
+
+  Unknown { pumps, hoses, nozzles }
+}
