@@ -1,0 +1,99 @@
+// The flow and the friction in each stretch, when every open nozzle draws its rated flow.
+import ./layout { Layout, Point }
+import ./units { Gpm, Psi }
+
+// What leaves a point: through its own nozzle, and through the stretches that start there.
+pub spec fn outflow(points: [Point], gpm: [Gpm], at: Int) -> Int {
+  outflow_from(points, gpm, at, 0)
+}
+
+// The same, counting only the stretches that end at the point `first` or later.
+spec fn outflow_from(points: [Point], gpm: [Gpm], at: Int, first: Int) -> Int {
+  (points.get(at)?.open_nozzle?.gpm else 0)
+    + range_list(first, points.size).sum(next => carried(points, gpm, at, next))
+}
+
+// What flows straight from one point to another.
+pub spec fn carried(points: [Point], gpm: [Gpm], from: Int, to: Int) -> Int {
+  if 0 <= to < points.size
+      and to < gpm.size
+      and points[to].feed is some(feed)
+      and feed.from == from {
+    gpm[to]
+  } else {
+    0
+  }
+}
+
+// The lists have an item for each point, which is about the stretch that feeds it. So gpm[0] is the
+// demand on the pump.
+pub type Flow {
+  pub readonly layout: Layout,
+  pub readonly gpm: List<Gpm>,
+  pub readonly friction: List<Psi>,
+}
+  claim @gpm.size == @layout.points.size and @friction.size == @layout.points.size
+
+  // The flow into every point equals the flow out.
+  claim every at in 0..@gpm.size { @gpm[at] == outflow(@layout.points, @gpm, at) }
+
+  // Each stretch loses what its table says, for its length and its flow.
+  claim every at, point in @layout.points {
+    if point.feed is some(feed) { feed.hose.friction(feed.length, @gpm[at]) == @friction[at] }
+  }
+  claim every loss in @friction { loss >= 0 }
+
+// The stretch that feeds the point `at` would carry more than its friction table covers.
+pub data Overflow { at: Size, gpm: Gpm }
+
+pub fn Flow.through(take layout: Layout) -> Flow {
+  claim if succeeds { result.layout == old layout }
+
+  gpm = inflows(layout)
+  var friction = List<Psi>()
+  for at, point in layout.points {
+    friction.push(match point.feed {
+      some(feed) => feed.hose.friction(feed.length, gpm[at]) else fail Overflow { at, gpm: gpm[at] }
+      none => 0
+    })
+  }
+
+  Flow { layout, gpm, friction }
+}
+
+// Adds up the flows, from the nozzles back to the pump.
+fn inflows(layout: Layout) -> List<Gpm> {
+  claim result.size == layout.points.size
+  claim every at in 0..result.size { result[at] == outflow(layout.points, result, at) }
+
+  points = layout.points
+  var gpm: List<Gpm> = points.map(point => point.open_nozzle?.gpm else 0)
+  for at in reverse 0..points.size {
+    invariant gpm.size == points.size
+    invariant every each in 0..points.size { gpm[each] == outflow_from(points, gpm, each, at) }
+
+    spec before = gpm
+    if points[at].feed is some(feed) { gpm[feed.from] += gpm[at] }
+    prove every each in 0..points.size {
+      outflow_from(points, gpm, each, at)
+        == outflow_from(points, before, each, at + 1) + carried(points, before, each, at)
+    } by {
+      one_more_stretch(points, before, gpm, each, at)
+    }
+  }
+
+  gpm
+}
+
+proof fn one_more_stretch(points: [Point], before: [Gpm], after: [Gpm], at: Int, first: Int) {
+  require 0 <= first < points.size, before.size == points.size, after.size == points.size
+  require every next in first..points.size { after[next] == before[next] }
+  claim outflow_from(points, after, at, first)
+    == outflow_from(points, before, at, first + 1) + carried(points, before, at, first)
+
+  sum_same(
+    range_list(first, points.size),
+    next => carried(points, after, at, next),
+    next => carried(points, before, at, next),
+  )
+}
