@@ -1,6 +1,7 @@
 // What the tests of several modules share.
 import json
 import ./equipment
+import ./flow { Flow }
 import ./layout { Layout }
 import ./request
 import ./tables { Tables }
@@ -15,4 +16,8 @@ pub fn layout_of(lines: [Str]) -> Layout {
   equipment.equip(sample_tables(), request.parse(lines.join("\n"))) catch _ {
     panic("a test's layout is valid")
   }
+}
+
+pub fn flow_of(lines: [Str]) -> Flow {
+  Flow.through(layout_of(lines)) catch _ { panic("a test's flows are within the tables") }
 }

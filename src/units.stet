@@ -10,3 +10,9 @@ pub const max_height = 30_000
 
 pub type Length = Feet where 0 <= it <= max_total_length
 pub type Height = Feet where -max_height <= it <= max_height  // above the first pump
+
+// What a pump's gauge is set to, in whole psi.
+pub type Setting = Size
+
+// The weight of water: the pressure that's lost for each foot of rise.
+pub const psi_per_foot: Psi = 0.434

@@ -1,0 +1,121 @@
+// A layout with its pumps set, and the test of whether that's safe.
+import ./flow { Flow }
+import ./layout { Layout, Stretch }
+import ./pressure { Pumping, are_pressures, friction_only_lowers, pressures }
+import ./units { Gpm, Psi }
+
+pub type Plan {
+  pub readonly flow: Flow,
+  pub readonly pumping: Pumping,
+  pub readonly flowing: List<Psi>,   // at each point, while the open nozzles flow
+  pub readonly standing: List<Psi>,  // at each point, once they're all shut
+}
+  claim are_pressures(@flow.layout, @flow.friction, @pumping, @flowing)
+  claim are_pressures(@flow.layout, @flow.friction.map(_ => Psi(0)), @pumping, @standing)
+
+pub fn Plan.new(take flow: Flow, pumping: Pumping) -> Plan {
+  claim result.flow == old flow and result.pumping == pumping
+
+  flowing = pressures(flow.layout, flow.friction, pumping)
+  standing = pressures(flow.layout, flow.friction.map(_ => Psi(0)), pumping)
+  Plan { flow, pumping, flowing, standing }
+}
+
+// Every open nozzle gets its rated pressure, and its water gets over every ridge on the way.
+pub spec fn serves_nozzles(plan: Plan) -> Bool {
+  every at, point in plan.flow.layout.points {
+    (plan.flow.gpm[at] == 0 or plan.flowing[at] >= 0)
+      and if point.open_nozzle is some(nozzle) { plan.flowing[at] >= nozzle.psi } else { true }
+  }
+}
+
+// At these pressures, neither end of any hose is over its rating.
+pub spec fn hoses_hold(plan: Plan, psi: [Psi]) -> Bool {
+  psi.size == plan.flow.layout.points.size and every at, point in plan.flow.layout.points {
+    if point.feed is some(feed) {
+      psi[feed.from] <= feed.hose.rated_psi and psi[at] <= feed.hose.rated_psi
+    }
+  }
+}
+
+pub spec fn pumps_cope(plan: Plan) -> Bool {
+  plan.flow.layout.pump.capacity_at(plan.flow.gpm[0]) is some(most) and plan.flowing[0] <= most
+}
+
+// Only one of these can be approved or proposed.
+pub type Safe { pub readonly plan: Plan }
+  claim serves_nozzles(@plan) and hoses_hold(@plan, @plan.standing) and pumps_cope(@plan)
+
+pub fn Safe.of(take plan: Plan) -> Safe? {
+  claim if result is some(safe) {
+    safe.plan == old plan
+  } else {
+    not (serves_nozzles(old plan)
+      and hoses_hold(old plan, (old plan).standing)
+      and pumps_cope(old plan))
+  }
+
+  if plan.starves_a_point() or plan.bursts_a_hose() or plan.overworks_a_pump() { return none }
+  Safe { plan }
+}
+
+// Whichever nozzles the crew shuts or opens, and so whatever the friction becomes, no hose bursts.
+pub proof fn no_hose_ever_bursts(safe: Safe, friction: [Psi], psi: [Psi]) {
+  require every loss in friction { loss >= 0 }
+  require are_pressures(safe.plan.flow.layout, friction, safe.plan.pumping, psi)
+  claim hoses_hold(safe.plan, psi)
+
+  plan = safe.plan
+  none_lost = plan.flow.friction.map(_ => Psi(0))
+  prove every at in 0..psi.size { psi[at] <= plan.standing[at] } by {
+    friction_only_lowers(
+      plan.flow.layout, plan.pumping, friction, psi, none_lost, plan.standing, at,
+    )
+  }
+}
+
+// The least pressure that has to arrive at a point. None if no water has to get there.
+pub fn need(flow: Flow, at: Size) -> Psi? {
+  if flow.layout.points[at].open_nozzle is some(nozzle) { return nozzle.psi }
+  if flow.gpm[at] == 0 { none } else { 0 }
+}
+
+fn Plan.starves_a_point(self) -> Bool {
+  claim result == not serves_nozzles(self)
+
+  any at, psi in @flowing { need(@flow, at) is some(least) and psi < least }
+}
+
+// The highest pressure in `feed`, which is the stretch that ends at the point `at`.
+pub fn Plan.peak(self, feed: Stretch, at: Size) -> Psi { max(@standing[feed.from], @standing[at]) }
+
+// How far that stays below the hose's rating. It's negative if the hose would burst.
+pub fn Plan.hose_margin(self, feed: Stretch, at: Size) -> Psi {
+  feed.hose.rated_psi - @peak(feed, at)
+}
+
+fn Plan.bursts_a_hose(self) -> Bool {
+  claim result == not hoses_hold(self, @standing)
+
+  any at, point in @flow.layout.points { point.feed is some(feed) and @hose_margin(feed, at) < 0 }
+}
+
+// What a pump is asked to do, and the most pressure that it can add at that flow.
+pub data Duty { gpm: Gpm, added: Psi, capacity: Psi? }
+
+// The pressure that the pump has to spare. None if it can't do this duty.
+pub fn Duty.reserve(self) -> Psi? {
+  capacity = try @capacity
+  if @added <= capacity { capacity - @added } else { none }
+}
+
+pub fn Plan.first_duty(self) -> Duty {
+  gpm = @flow.gpm[0]
+  Duty { gpm, added: @flowing[0], capacity: @flow.layout.pump.capacity_at(gpm) }
+}
+
+fn Plan.overworks_a_pump(self) -> Bool {
+  claim result == not pumps_cope(self)
+
+  @first_duty().reserve() is none
+}

@@ -1,0 +1,46 @@
+import ./samples { flow_of }
+
+// 10 gpm over a ridge or through a gully. Each stretch loses 25 psi, and is rated for 300.
+fn two_stretches(pump: Str, middle: Int, end: Int, setting: Size) -> Plan {
+  flow = flow_of([
+    "PLAN 1 {pump}",
+    "hose pump middle 1 1000 {middle}",
+    "hose middle end 1 1000 {end}",
+    "nozzle end tip-10 open",
+  ])
+  Plan(flow, Pumping { setting })
+}
+
+fn Plan.is_safe(self) -> Bool { Safe.of(self) is not none }
+
+test "pressure is lost to friction and to height, and only to height when nothing flows" {
+  plan = two_stretches("portable", 100, -100, 150)
+  expect plan.flowing == [150, 81.6, 143.4]
+  expect plan.standing == [150, 106.6, 193.4]
+}
+
+test "a nozzle may get exactly its rated pressure, but no less" {
+  expect two_stretches("portable", 0, 0, 100).is_safe()
+  expect not two_stretches("portable", 0, 0, 99).is_safe()
+}
+
+test "the water has to get over a ridge, however low the nozzle is" {
+  expect two_stretches("portable", 500, 0, 242).is_safe()
+  expect not two_stretches("portable", 500, 0, 241).is_safe()
+}
+
+test "a hose may reach its rating, but not pass it" {
+  expect two_stretches("portable", 0, 0, 300).is_safe()
+  expect not two_stretches("portable", 10, 10, 301).is_safe()
+}
+
+test "a hose in a gully has to hold once the nozzle is shut" {
+  plan = two_stretches("portable", -500, 0, 100)
+  expect plan.flowing[1] == 292 and plan.standing[1] == 317
+  expect not plan.is_safe()
+}
+
+test "a pump may give all that its table lists, but no more" {
+  expect two_stretches("mini", 0, 0, 110).is_safe()
+  expect not two_stretches("mini", 0, 0, 111).is_safe()
+}

@@ -1,0 +1,56 @@
+// The pressure at each point of a layout, for given pump settings.
+import ./layout { Layout, Point }
+import ./units { Psi, Setting, psi_per_foot }
+
+pub data Pumping { setting: Setting }
+
+// `psi` has the pressure that arrives at each point, when each stretch loses its `friction`.
+pub spec fn are_pressures(layout: Layout, friction: [Psi], pumping: Pumping, psi: [Psi]) -> Bool {
+  points = layout.points
+  friction.size == points.size and psi.size == points.size and every at, point in points {
+    if point.feed is some(feed) {
+      rise = point.height - points[feed.from].height
+      psi[at] == psi[feed.from] - friction[at] - psi_per_foot * rise
+    } else {
+      psi[at].units == pumping.setting * 1000
+    }
+  }
+}
+
+pub fn pressures(layout: Layout, friction: [Psi], pumping: Pumping) -> List<Psi> {
+  require friction.size == layout.points.size
+  claim are_pressures(layout, friction, pumping, result)
+
+  var psi = List<Psi>()
+  for at, point in layout.points {
+    if point.feed is some(feed) {
+      rise = point.height - layout.points[feed.from].height
+      psi.push(psi[feed.from] - friction[at] - psi_per_foot * rise)
+    } else {
+      psi.push(Psi(pumping.setting))
+    }
+  }
+
+  psi
+}
+
+// Less friction never means less pressure, so the worst case for a hose is when nothing flows.
+pub proof fn friction_only_lowers(
+  layout: Layout,
+  pumping: Pumping,
+  more: [Psi],
+  low: [Psi],
+  less: [Psi],
+  high: [Psi],
+  at: Int,
+) {
+  require are_pressures(layout, more, pumping, low), are_pressures(layout, less, pumping, high)
+  require every each, loss in more { less[each] <= loss }
+  require 0 <= at < layout.points.size
+  decreases at
+  claim low[at] <= high[at]
+
+  if layout.points[at].feed is some(feed) {
+    friction_only_lowers(layout, pumping, more, low, less, high, feed.from)
+  }
+}
