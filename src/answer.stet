@@ -1,5 +1,7 @@
 // Turns a request's packet into its reply.
+import ./advice { advise }
 import ./equipment
+import ./flow { Flow }
 import ./reply
 import ./request
 import ./tables { Tables }
@@ -9,6 +11,7 @@ import ./tables { Tables }
 pub fn answer(tables: Tables, packet: [u8]) -> Text? {
   id = try request.reply_id(packet)
   asked = request.parse(packet) catch problem { return reply.invalid(id, problem) }
-  _ = equipment.equip(tables, asked) catch names { return reply.unknown(id, names) }
-  "REFUSED {id}\n"
+  layout = equipment.equip(tables, asked) catch names { return reply.unknown(id, names) }
+  flow = Flow.through(layout) catch problem { return reply.overflow(id, problem) }
+  reply.advised(id, asked, advise(flow))
 }

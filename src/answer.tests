@@ -21,3 +21,70 @@ test "a name that's nearly right isn't guessed at" {
   expect reply_to(["PLAN 7 Mini", "hose pump a 1.50 100 0", "nozzle a tip-1 open"])
     == ["UNKNOWN 7", "pump Mini", "hose 1.50", "nozzle tip-1"]
 }
+
+// By hand, the fog nozzle needs 100 + 32 + 20 + 0.434 * 120 = 204.08 psi from the pump, and the tip
+// needs 50 + 32 + 7.5 + 0.434 * 220 = 184.98. The pump gives 280 psi at 30 gpm.
+test "the weakest nozzle is the one with the least to spare, and it decides the setting" {
+  expect reply_to([
+    "PLAN 7 portable",
+    "hose pump wye 1.5 1000 150",
+    "hose wye ridge 1 300 220",
+    "hose wye flank 1 200 120",
+    "hose wye creek 1 200 -20",
+    "nozzle ridge tip-10 open",
+    "nozzle flank fog-20 open",
+    "nozzle creek tip-30 shut",
+  ])
+    == [
+      "APPROVED 7",
+      "pump portable set=205 gpm=30 reserve=75",
+      "weakest flank",
+      "hose pump wye gpm=30 friction=32 peak=205",
+      "hose wye ridge gpm=10 friction=8 peak=140",
+      "hose wye flank gpm=20 friction=20 peak=153",
+      "hose wye creek gpm=0 friction=0 peak=214",
+      "nozzle ridge gpm=10 psi=70 gate=20",
+      "nozzle flank gpm=20 psi=100 gate=0",
+    ]
+}
+
+test "of two equally weak nozzles, the one on the earlier hose is named" {
+  expect reply_to([
+    "PLAN 7 mini",
+    "hose pump left 1 100 0",
+    "hose pump right 1 100 0",
+    "nozzle right tip-10 open",
+    "nozzle left tip-10 open",
+  ]).has("weakest left")
+}
+
+test "a line that gravity can feed has a setting of 0" {
+  lines = reply_to(["PLAN 7 mini", "hose pump a 1 400 -200", "nozzle a tip-10 open"])
+  expect lines[1] == "pump mini set=0 gpm=10 reserve=110"
+  expect lines[4] == "nozzle a gpm=10 psi=76 gate=26"
+}
+
+test "a shut branch that would burst is refused" {
+  expect reply_to([
+    "PLAN 7 portable",
+    "hose pump a 1 100 0",
+    "hose pump gully 0.75 600 -500",
+    "nozzle a tip-10 open",
+    "nozzle gully mop-5 shut",
+  ]) == ["REFUSED 7", "hose-bursts pump gully peak=270 rated=200"]
+}
+
+test "a hill that's far too high is refused, with all that's in the way" {
+  expect reply_to(["PLAN 7 portable", "hose pump a 1 4000 2000", "nozzle a tip-10 open"]) == [
+    "REFUSED 7",
+    "pump-short portable gpm=10 needs=1018 gives=335",
+    "hose-bursts pump a peak=1018 rated=300",
+  ]
+}
+
+test "a flow that's past a hose's table or a pump's is refused" {
+  expect reply_to(["PLAN 7 portable", "hose pump a 1 100 0", "nozzle a fog-60 open"])
+    == ["REFUSED 7", "hose-flow pump a gpm=60"]
+  expect reply_to(["PLAN 7 mini", "hose pump a 1.5 100 0", "nozzle a fog-60 open"])
+    == ["REFUSED 7", "pump-flow mini gpm=60"]
+}

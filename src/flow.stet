@@ -43,8 +43,8 @@ pub type Flow {
   }
   claim every loss in @friction { loss >= 0 }
 
-// The stretch that feeds the point `at` would carry more than its friction table covers.
-pub data Overflow { at: Size, gpm: Gpm }
+// The stretch between these points would carry more than its friction table covers.
+pub data Overflow { from: Text, to: Text, gpm: Gpm }
 
 pub fn Flow.through(take layout: Layout) -> Flow {
   claim if succeeds { result.layout == old layout }
@@ -53,7 +53,8 @@ pub fn Flow.through(take layout: Layout) -> Flow {
   var friction = List<Psi>()
   for at, point in layout.points {
     friction.push(match point.feed {
-      some(feed) => feed.hose.friction(feed.length, gpm[at]) else fail Overflow { at, gpm: gpm[at] }
+      some(feed) => feed.hose.friction(feed.length, gpm[at])
+        else fail Overflow { from: layout.points[feed.from].name, to: point.name, gpm: gpm[at] }
       none => 0
     })
   }

@@ -20,5 +20,5 @@ test "each stretch carries what the open nozzles beyond it draw" {
 
 test "a flow past a hose's table isn't guessed at" {
   layout = layout_of(["PLAN 1 portable", "hose pump a 0.75 100 0", "nozzle a fog-20 open"])
-  expect Flow.through(layout) fails Overflow { at: 1, gpm: 20 }
+  expect Flow.through(layout) fails Overflow { from: "pump", to: "a", gpm: 20 }
 }

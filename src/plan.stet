@@ -119,3 +119,38 @@ fn Plan.overworks_a_pump(self) -> Bool {
 
   @first_duty().reserve() is none
 }
+
+// How much more than its rated pressure the open nozzle at a point gets, which the crew gates off.
+// None if no nozzle is open there.
+pub fn Plan.surplus(self, at: Size) -> Psi? {
+  nozzle = try @flow.layout.points[at].open_nozzle
+  @flowing[at] - nozzle.psi
+}
+
+// The point of the open nozzle that would be the first to fall short.
+pub fn Plan.weakest_nozzle(self) -> Size? {
+  claim if result is some(weakest) {
+    weakest < @flowing.size
+      and @surplus(weakest) is some(least)
+      and every at in 0..@flowing.size { (@surplus(at) else least) >= least }
+  } else {
+    every at in 0..@flowing.size { @surplus(at) is none }
+  }
+
+  var weakest: (Size, Psi)? = none
+  for at in 0..@flowing.size {
+    invariant if weakest is some((point, least)) {
+      point < at
+        and @surplus(point) == least
+        and every each in 0..at { (@surplus(each) else least) >= least }
+    } else {
+      every each in 0..at { @surplus(each) is none }
+    }
+
+    surplus = @surplus(at) else continue
+    if weakest is some((_, least)) and least <= surplus { continue }
+    weakest = (at, surplus)
+  }
+
+  weakest?.0
+}

@@ -54,3 +54,24 @@ pub proof fn friction_only_lowers(
     friction_only_lowers(layout, pumping, more, low, less, high, feed.from)
   }
 }
+
+// Turning a lone pump up or down moves the pressure by the same amount everywhere.
+pub proof fn setting_shifts_all(
+  layout: Layout,
+  friction: [Psi],
+  one: Pumping,
+  one_psi: [Psi],
+  other: Pumping,
+  other_psi: [Psi],
+  at: Int,
+) {
+  require are_pressures(layout, friction, one, one_psi),
+    are_pressures(layout, friction, other, other_psi)
+  require 0 <= at < layout.points.size
+  decreases at
+  claim other_psi[at].units - one_psi[at].units == (other.setting - one.setting) * 1000
+
+  if layout.points[at].feed is some(feed) {
+    setting_shifts_all(layout, friction, one, one_psi, other, other_psi, feed.from)
+  }
+}

@@ -1,0 +1,32 @@
+// Decides what to tell the supervisor about a layout.
+import ./flow { Flow }
+import ./one_pump { lowest_is_safest }
+import ./plan { Plan, Safe }
+
+// A refusal holds what one pump would have had to do, to show what's in the way.
+pub type Advice = approved(Safe) | refused(Plan)
+
+pub fn advise(flow: Flow) -> Advice {
+  claim if result is :approved(safe) { safe.plan.flow == flow }
+
+  // If one pump can do the job at any setting, the layout is approved, at the lowest such setting.
+  claim every other: Safe {
+    if other.plan.flow == flow {
+      result is :approved(safe) and safe.plan.pumping.setting <= other.plan.pumping.setting
+    }
+  }
+
+  alone = one_pump.lowest_plan(flow)
+  prove every other: Safe {
+    if other.plan.flow == flow {
+      alone.pumping.setting <= other.plan.pumping.setting
+        and plan.hoses_hold(alone, alone.standing)
+        and plan.pumps_cope(alone)
+    }
+  } by {
+    lowest_is_safest(alone, other)
+  }
+
+  if Safe.of(alone) is some(safe) { return :approved(safe) }
+  :refused(alone)
+}
