@@ -1,7 +1,8 @@
 // A layout with its pumps set, and the test of whether that's safe.
 import ./flow { Flow }
 import ./layout { Layout, Stretch }
-import ./pressure { Pumping, are_pressures, friction_only_lowers, pressures }
+import ./pressure { Pumping, Relay, are_pressures, friction_only_lowers, pressures, sent_on }
+import ./tables { Pump }
 import ./units { Gpm, Psi }
 
 pub type Plan {
@@ -33,13 +34,32 @@ pub spec fn serves_nozzles(plan: Plan) -> Bool {
 pub spec fn hoses_hold(plan: Plan, psi: [Psi]) -> Bool {
   psi.size == plan.flow.layout.points.size and every at, point in plan.flow.layout.points {
     if point.feed is some(feed) {
-      psi[feed.from] <= feed.hose.rated_psi and psi[at] <= feed.hose.rated_psi
+      sent_on(plan.pumping, feed.from, psi[feed.from]) <= feed.hose.rated_psi
+        and psi[at] <= feed.hose.rated_psi
     }
   }
 }
 
+pub spec fn can_add(pump: Pump, gpm: Gpm, from: Psi, to: Psi) -> Bool {
+  pump.capacity_at(gpm) is some(most) and to - from <= most
+}
+
+// Each pump is within its table, and a relay gets the pressure that its intake needs.
 pub spec fn pumps_cope(plan: Plan) -> Bool {
-  plan.flow.layout.pump.capacity_at(plan.flow.gpm[0]) is some(most) and plan.flowing[0] <= most
+  layout = plan.flow.layout
+  gpm = plan.flow.gpm
+  match plan.pumping.second {
+    none => can_add(layout.pump, gpm[0], 0, plan.flowing[0])
+    some(:relay(Relay { at, .. })) => at < gpm.size
+      and can_add(layout.pump, gpm[0], 0, plan.flowing[0])
+      and can_add(
+        layout.spare,
+        gpm[at],
+        plan.flowing[at],
+        sent_on(plan.pumping, at, plan.flowing[at]),
+      )
+      and plan.flowing[at] >= layout.spare.min_intake_psi
+  }
 }
 
 // Only one of these can be approved or proposed.
@@ -87,7 +107,9 @@ fn Plan.starves_a_point(self) -> Bool {
 }
 
 // The highest pressure in `feed`, which is the stretch that ends at the point `at`.
-pub fn Plan.peak(self, feed: Stretch, at: Size) -> Psi { max(@standing[feed.from], @standing[at]) }
+pub fn Plan.peak(self, feed: Stretch, at: Size) -> Psi {
+  max(@pumping.leaving(feed.from, @standing[feed.from]), @standing[at])
+}
 
 // How far that stays below the hose's rating. It's negative if the hose would burst.
 pub fn Plan.hose_margin(self, feed: Stretch, at: Size) -> Psi {
@@ -114,10 +136,24 @@ pub fn Plan.first_duty(self) -> Duty {
   Duty { gpm, added: @flowing[0], capacity: @flow.layout.pump.capacity_at(gpm) }
 }
 
+pub fn Plan.second_duty(self) -> Duty? {
+  :relay(relay) = try @pumping.second
+  gpm = @flow.gpm[relay.at]
+  intake = @flowing[relay.at]
+  added = @pumping.leaving(relay.at, intake) - intake
+  Duty { gpm, added, capacity: @flow.layout.spare.capacity_at(gpm) }
+}
+
+fn Plan.starves_the_relay(self) -> Bool {
+  @pumping.second is some(:relay(relay)) and @flowing[relay.at] < @flow.layout.spare.min_intake_psi
+}
+
 fn Plan.overworks_a_pump(self) -> Bool {
   claim result == not pumps_cope(self)
 
   @first_duty().reserve() is none
+    or (@second_duty() is some(duty) and duty.reserve() is none)
+    or @starves_the_relay()
 }
 
 // How much more than its rated pressure the open nozzle at a point gets, which the crew gates off.

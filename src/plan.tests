@@ -44,3 +44,33 @@ test "a pump may give all that its table lists, but no more" {
   expect two_stretches("mini", 0, 0, 110).is_safe()
   expect not two_stretches("mini", 0, 0, 111).is_safe()
 }
+
+// The same plan with a relay at the middle, of the first pump's model.
+fn Plan.with_relay(self, setting: Size) -> Plan {
+  Plan(@flow, Pumping { ..@pumping, second: :relay(Relay { at: 1, setting }) })
+}
+
+test "a relay raises the pressure beyond it to its setting" {
+  plan = two_stretches("portable", 400, 800, 220).with_relay(250)
+  expect plan.flowing == [220, 21.4, 51.4]
+  expect plan.standing == [220, 46.4, 76.4]
+  expect plan.second_duty() == Duty { gpm: 10, added: 228.6, capacity: 335 }
+  expect plan.is_safe()
+}
+
+test "a relay needs pressure at its intake, and may add only what its table lists" {
+  expect two_stretches("mini", 0, 0, 35).with_relay(120).is_safe()
+  expect not two_stretches("mini", 0, 0, 35).with_relay(121).is_safe()
+  expect not two_stretches("mini", 0, 0, 34).with_relay(100).is_safe()
+}
+
+test "a relay mustn't burst the hose that leaves it" {
+  expect two_stretches("portable", 400, 800, 220).with_relay(300).is_safe()
+  expect not two_stretches("portable", 400, 800, 220).with_relay(301).is_safe()
+}
+
+test "a relay with a low setting doesn't shield the hose below it" {
+  plan = two_stretches("portable", -400, -800, 0).with_relay(0)
+  expect plan.standing[2] == 347.2
+  expect not plan.is_safe()
+}

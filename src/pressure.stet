@@ -2,7 +2,31 @@
 import ./layout { Layout, Point }
 import ./units { Psi, Setting, psi_per_foot }
 
-pub data Pumping { setting: Setting }
+// A second pump in the line, at the point `at`. It feeds all the stretches that start there.
+pub data Relay { at: Size, setting: Setting }
+
+pub type SecondPump = relay(Relay)
+
+pub data Pumping { setting: Setting, second: SecondPump? = none }
+
+// The pressure that leaves a point. A relay raises it to its setting, but can't lower it.
+pub spec fn sent_on(pumping: Pumping, at: Int, arriving: Psi) -> Psi {
+  match pumping.second {
+    some(:relay(relay)) if relay.at == at and arriving.units < relay.setting * 1000 =>
+      Psi.units(relay.setting * 1000)
+    else => arriving
+  }
+}
+
+pub fn Pumping.leaving(self, at: Size, arriving: Psi) -> Psi {
+  claim result == sent_on(self, at, arriving)
+
+  if @second is some(:relay(relay)) and relay.at == at {
+    max(arriving, Psi(relay.setting))
+  } else {
+    arriving
+  }
+}
 
 // `psi` has the pressure that arrives at each point, when each stretch loses its `friction`.
 pub spec fn are_pressures(layout: Layout, friction: [Psi], pumping: Pumping, psi: [Psi]) -> Bool {
@@ -10,7 +34,7 @@ pub spec fn are_pressures(layout: Layout, friction: [Psi], pumping: Pumping, psi
   friction.size == points.size and psi.size == points.size and every at, point in points {
     if point.feed is some(feed) {
       rise = point.height - points[feed.from].height
-      psi[at] == psi[feed.from] - friction[at] - psi_per_foot * rise
+      psi[at] == sent_on(pumping, feed.from, psi[feed.from]) - friction[at] - psi_per_foot * rise
     } else {
       psi[at].units == pumping.setting * 1000
     }
@@ -25,7 +49,7 @@ pub fn pressures(layout: Layout, friction: [Psi], pumping: Pumping) -> List<Psi>
   for at, point in layout.points {
     if point.feed is some(feed) {
       rise = point.height - layout.points[feed.from].height
-      psi.push(psi[feed.from] - friction[at] - psi_per_foot * rise)
+      psi.push(pumping.leaving(feed.from, psi[feed.from]) - friction[at] - psi_per_foot * rise)
     } else {
       psi.push(Psi(pumping.setting))
     }
@@ -67,7 +91,7 @@ pub proof fn setting_shifts_all(
 ) {
   require are_pressures(layout, friction, one, one_psi),
     are_pressures(layout, friction, other, other_psi)
-  require 0 <= at < layout.points.size
+  require one.second is none, other.second is none, 0 <= at < layout.points.size
   decreases at
   claim other_psi[at].units - one_psi[at].units == (other.setting - one.setting) * 1000
 
