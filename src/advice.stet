@@ -2,9 +2,10 @@
 import ./flow { Flow }
 import ./one_pump { lowest_is_safest }
 import ./plan { Plan, Safe }
+import ./second_pump { adds_a_pump }
 
 // A refusal holds what one pump would have had to do, to show what's in the way.
-pub type Advice = approved(Safe) | refused(Plan)
+pub type Advice = approved(Safe) | second_pump(Safe) | refused(Plan)
 
 // The plan serves this flow with one pump.
 spec fn is_alone(safe: Safe, flow: Flow) -> Bool {
@@ -13,6 +14,7 @@ spec fn is_alone(safe: Safe, flow: Flow) -> Bool {
 
 pub fn advise(flow: Flow) -> Advice {
   claim if result is :approved(safe) { is_alone(safe, flow) }
+  claim if result is :second_pump(safe) { adds_a_pump(flow.layout, safe.plan) }
 
   // If one pump can do the job at any setting, the layout is approved, at the lowest such setting.
   claim every other: Safe {
@@ -33,5 +35,6 @@ pub fn advise(flow: Flow) -> Advice {
   }
 
   if Safe.of(alone) is some(safe) { return :approved(safe) }
+  if second_pump.best_plan(flow) is some(safe) { return :second_pump(safe) }
   :refused(alone)
 }

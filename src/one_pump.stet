@@ -55,7 +55,7 @@ fn greatest_shortfall(plan: Plan) -> Setting {
 }
 
 // What a point lacks, in whole psi.
-fn shortfall(plan: Plan, at: Size) -> Setting {
+pub fn shortfall(plan: Plan, at: Size) -> Setting {
   claim would_serve(plan, at, result)
   claim result == 0 or not would_serve(plan, at, result - 1)
 

@@ -3,7 +3,7 @@ import ./flow { Flow }
 import ./layout { Layout, Stretch }
 import ./pressure { Pumping, Relay, are_pressures, friction_only_lowers, pressures, sent_on }
 import ./tables { Pump }
-import ./units { Gpm, Psi }
+import ./units { Gpm, Psi, Setting, round_down }
 
 pub type Plan {
   pub readonly flow: Flow,
@@ -123,7 +123,7 @@ fn Plan.bursts_a_hose(self) -> Bool {
 }
 
 // What a pump is asked to do, and the most pressure that it can add at that flow.
-pub data Duty { gpm: Gpm, added: Psi, capacity: Psi? }
+pub data Duty { setting: Setting, gpm: Gpm, added: Psi, capacity: Psi? }
 
 // The pressure that the pump has to spare. None if it can't do this duty.
 pub fn Duty.reserve(self) -> Psi? {
@@ -131,9 +131,17 @@ pub fn Duty.reserve(self) -> Psi? {
   if @added <= capacity { capacity - @added } else { none }
 }
 
+// The same, for a duty in a safe plan.
+pub fn Duty.safe_reserve(self) -> Psi { @reserve() else panic("the pumps of a safe plan cope") }
+
 pub fn Plan.first_duty(self) -> Duty {
   gpm = @flow.gpm[0]
-  Duty { gpm, added: @flowing[0], capacity: @flow.layout.pump.capacity_at(gpm) }
+  Duty {
+    setting: @pumping.setting,
+    gpm,
+    added: @flowing[0],
+    capacity: @flow.layout.pump.capacity_at(gpm),
+  }
 }
 
 pub fn Plan.second_duty(self) -> Duty? {
@@ -141,7 +149,7 @@ pub fn Plan.second_duty(self) -> Duty? {
   gpm = @flow.gpm[relay.at]
   intake = @flowing[relay.at]
   added = @pumping.leaving(relay.at, intake) - intake
-  Duty { gpm, added, capacity: @flow.layout.spare.capacity_at(gpm) }
+  Duty { setting: relay.setting, gpm, added, capacity: @flow.layout.spare.capacity_at(gpm) }
 }
 
 fn Plan.starves_the_relay(self) -> Bool {
@@ -189,4 +197,21 @@ pub fn Plan.weakest_nozzle(self) -> Size? {
   }
 
   weakest?.0
+}
+
+// The least that any hose stays below its rating, or `at_most` if that's less.
+pub fn Plan.least_hose_margin(self, at_most: Psi) -> Psi {
+  var least = at_most
+  for at, point in @flow.layout.points {
+    if point.feed is some(feed) { least = min(least, @hose_margin(feed, at)) }
+  }
+
+  least
+}
+
+// The whole psi to spare, in whichever pump or hose is nearest its limit.
+pub fn Safe.margin(self) -> Int {
+  var reserve = @plan.first_duty().safe_reserve()
+  if @plan.second_duty() is some(duty) { reserve = min(reserve, duty.safe_reserve()) }
+  round_down(@plan.least_hose_margin(reserve))
 }

@@ -54,7 +54,7 @@ test "a relay raises the pressure beyond it to its setting" {
   plan = two_stretches("portable", 400, 800, 220).with_relay(250)
   expect plan.flowing == [220, 21.4, 51.4]
   expect plan.standing == [220, 46.4, 76.4]
-  expect plan.second_duty() == Duty { gpm: 10, added: 228.6, capacity: 335 }
+  expect plan.second_duty() == Duty { setting: 250, gpm: 10, added: 228.6, capacity: 335 }
   expect plan.is_safe()
 }
 

@@ -3,8 +3,10 @@
 import ./advice { Advice }
 import ./equipment { Unknown }
 import ./flow { Overflow }
+import ./layout { Layout }
 import ./plan { Duty, Plan, Safe }
-import ./request { Invalid, Request }
+import ./pressure { SecondPump }
+import ./request { Invalid, Request, second_pump_name }
 import ./units { round_down, round_up }
 
 pub fn invalid(id: Str, problem: Invalid) -> Text { "INVALID {id}\n{problem.reason}\n" }
@@ -24,6 +26,7 @@ pub fn overflow(id: Str, problem: Overflow) -> Text {
 pub fn advised(id: Str, asked: Request, advice: Advice) -> Text {
   match advice {
     :approved(safe) => "APPROVED {id}\n{instructions(asked, safe)}"
+    :second_pump(safe) => "SECOND-PUMP {id}\n{instructions(asked, safe)}"
     :refused(plan) => "REFUSED {id}\n{obstacles(asked, plan)}"
   }
 }
@@ -31,15 +34,38 @@ pub fn advised(id: Str, asked: Request, advice: Advice) -> Text {
 fn instructions(asked: Request, safe: Safe) -> Text {
   plan = safe.plan
   weakest = plan.weakest_nozzle() else panic("a request has an open nozzle")
-  "pump {asked.pump} set={plan.pumping.setting} {duty_fields(plan.first_duty())}\n"
+  pump_lines(asked, plan)
     + "weakest {plan.flow.layout.points[weakest].name}\n"
     + hose_lines(plan)
     + nozzle_lines(plan)
 }
 
+fn pump_lines(asked: Request, plan: Plan) -> Text {
+  var text = "pump {asked.pump} {duty_fields(plan.first_duty())}\n"
+  if plan.pumping.second is some(second) and plan.second_duty() is some(duty) {
+    text.add("pump2 {asked.spare} {duty_fields(duty)}\n")
+    text.add("place {place(plan.flow.layout, second)}\n")
+  }
+
+  text
+}
+
 fn duty_fields(duty: Duty) -> Text {
-  reserve = duty.reserve() else panic("the pumps of a safe plan cope")
-  "gpm={duty.gpm} reserve={round_down(reserve)}"
+  "set={duty.setting} gpm={duty.gpm} reserve={round_down(duty.safe_reserve())}"
+}
+
+fn place(layout: Layout, second: SecondPump) -> Text {
+  :relay(relay) = second
+  points = layout.points
+  point = points[relay.at]
+
+  // A point with this name splits a stretch, whose far end is the next point.
+  if point.name == second_pump_name and point.feed is some(feed) {
+    ends = "{points[feed.from].name} {points[relay.at + 1].name}"
+    "between {ends} distance={feed.length} height={point.height}"
+  } else {
+    "at {point.name}"
+  }
 }
 
 fn hose_lines(plan: Plan) -> Text {
