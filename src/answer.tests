@@ -85,8 +85,13 @@ test "a hill that's far too high is refused, with all that's in the way" {
 test "a flow that's past a hose's table or a pump's is refused" {
   expect reply_to(["PLAN 7 portable", "hose pump a 1 100 0", "nozzle a fog-60 open"])
     == ["REFUSED 7", "hose-flow pump a gpm=60"]
-  expect reply_to(["PLAN 7 mini", "hose pump a 1.5 100 0", "nozzle a fog-60 open"])
-    == ["REFUSED 7", "pump-flow mini gpm=60"]
+  expect reply_to([
+    "PLAN 7 mini",
+    "hose pump a 1.5 100 0",
+    "hose pump b 1.5 100 0",
+    "nozzle a fog-60 open",
+    "nozzle b fog-60 open",
+  ]) == ["REFUSED 7", "pump-flow mini gpm=120"]
 }
 
 // One pump would need 50 + 75 + 0.434 * 750 = 450.5 psi. Each 100 feet costs 13.35, so at 1600 the
@@ -132,4 +137,26 @@ test "a second pump that has to feed both branches goes at their junction" {
   ])
   expect lines[1..4]
     == ["pump mini set=99 gpm=20 reserve=1", "pump2 mini set=198 gpm=20 reserve=1", "place at pump"]
+}
+
+// A portable pump's table ends at 80 gpm, so one in the line couldn't help.
+test "a flow that's too much for one pump is shared with a second beside it" {
+  lines = reply_to([
+    "PLAN 7 portable",
+    "hose pump wye 2.5 100 0",
+    "hose wye a 1.5 100 0",
+    "hose wye b 1.5 100 0",
+    "hose wye c 1 100 0",
+    "nozzle a fog-60 open",
+    "nozzle b fog-60 open",
+    "nozzle c mop-5 open",
+  ])
+  expect lines[..6] == [
+    "SECOND-PUMP 7",
+    "pump portable set=116 gpm=63 reserve=40",
+    "pump2 portable set=116 gpm=62 reserve=45",
+    "place beside pump",
+    "weakest a",
+    "hose pump wye gpm=125 friction=4 peak=116",
+  ]
 }

@@ -50,6 +50,9 @@ pub spec fn pumps_cope(plan: Plan) -> Bool {
   gpm = plan.flow.gpm
   match plan.pumping.second {
     none => can_add(layout.pump, gpm[0], 0, plan.flowing[0])
+    some(:beside(share)) => 0 < share < gpm[0]
+      and can_add(layout.pump, gpm[0] - share, 0, plan.flowing[0])
+      and can_add(layout.spare, share, 0, plan.flowing[0])
     some(:relay(Relay { at, .. })) => at < gpm.size
       and can_add(layout.pump, gpm[0], 0, plan.flowing[0])
       and can_add(
@@ -135,7 +138,7 @@ pub fn Duty.reserve(self) -> Psi? {
 pub fn Duty.safe_reserve(self) -> Psi { @reserve() else panic("the pumps of a safe plan cope") }
 
 pub fn Plan.first_duty(self) -> Duty {
-  gpm = @flow.gpm[0]
+  gpm = if @pumping.second is some(:beside(share)) { @flow.gpm[0] - share } else { @flow.gpm[0] }
   Duty {
     setting: @pumping.setting,
     gpm,
@@ -145,15 +148,21 @@ pub fn Plan.first_duty(self) -> Duty {
 }
 
 pub fn Plan.second_duty(self) -> Duty? {
-  :relay(relay) = try @pumping.second
-  gpm = @flow.gpm[relay.at]
-  intake = @flowing[relay.at]
-  added = @pumping.leaving(relay.at, intake) - intake
-  Duty { setting: relay.setting, gpm, added, capacity: @flow.layout.spare.capacity_at(gpm) }
+  (setting, gpm, added) = match try @pumping.second {
+    :beside(share) => (@pumping.setting, share, @flowing[0])
+    :relay(Relay { at, setting: outlet }) =>
+      (outlet, @flow.gpm[at], @pumping.leaving(at, @flowing[at]) - @flowing[at])
+  }
+
+  Duty { setting, gpm, added, capacity: @flow.layout.spare.capacity_at(gpm) }
 }
 
-fn Plan.starves_the_relay(self) -> Bool {
-  @pumping.second is some(:relay(relay)) and @flowing[relay.at] < @flow.layout.spare.min_intake_psi
+fn Plan.starves_a_pump(self) -> Bool {
+  match @pumping.second {
+    none => false
+    some(:beside(share)) => not (0 < share < @flow.gpm[0])
+    some(:relay(relay)) => @flowing[relay.at] < @flow.layout.spare.min_intake_psi
+  }
 }
 
 fn Plan.overworks_a_pump(self) -> Bool {
@@ -161,7 +170,7 @@ fn Plan.overworks_a_pump(self) -> Bool {
 
   @first_duty().reserve() is none
     or (@second_duty() is some(duty) and duty.reserve() is none)
-    or @starves_the_relay()
+    or @starves_a_pump()
 }
 
 // How much more than its rated pressure the open nozzle at a point gets, which the crew gates off.

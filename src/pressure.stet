@@ -1,11 +1,13 @@
 // The pressure at each point of a layout, for given pump settings.
 import ./layout { Layout, Point }
-import ./units { Psi, Setting, psi_per_foot }
+import ./units { Gpm, Psi, Setting, psi_per_foot }
 
 // A second pump in the line, at the point `at`. It feeds all the stretches that start there.
 pub data Relay { at: Size, setting: Setting }
 
-pub type SecondPump = relay(Relay)
+// A pump beside the first draws from the same water at the same setting, and takes `share` of the
+// flow.
+pub type SecondPump = relay(Relay) | beside(share: Gpm)
 
 pub data Pumping { setting: Setting, second: SecondPump? = none }
 

@@ -55,7 +55,7 @@ fn duty_fields(duty: Duty) -> Text {
 }
 
 fn place(layout: Layout, second: SecondPump) -> Text {
-  :relay(relay) = second
+  :relay(relay) = second else return "beside pump"
   points = layout.points
   point = points[relay.at]
 

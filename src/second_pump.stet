@@ -5,23 +5,25 @@ import ./one_pump { shortfall }
 import ./plan { Plan, Safe, need }
 import ./pressure { Pumping, Relay }
 import ./request { second_pump_name }
-import ./units { Setting, round_down, round_up }
+import ./units { Gpm, Psi, Setting, round_down, round_up }
 
 // The plan adds a second pump to this layout, and changes nothing else.
 pub spec fn adds_a_pump(layout: Layout, plan: Plan) -> Bool {
   match plan.pumping.second {
     none => false
+    some(:beside(_)) => plan.flow.layout == layout
     some(:relay(relay)) =>
       plan.flow.layout == layout or is_split_of(layout, plan.flow.layout, relay.at)
   }
 }
 
-// Tries every point and every coupling that water flows through. Returns the safe plan with the
-// widest margin, and of equals the first, going along the request's stretches in order.
+// Tries beside the first pump, and then at each coupling and point that water flows through, in the
+// request's order. Returns the safe plan with the widest margin, and of equals the first.
 pub fn best_plan(flow: Flow) -> Safe? {
   claim if result is some(safe) { adds_a_pump(flow.layout, safe.plan) }
 
   var best: Safe? = none
+  keep_better(edit best, side_by_side_plan(flow))
   for at, point in flow.layout.points {
     invariant if best is some(safe) { adds_a_pump(flow.layout, safe.plan) }
 
@@ -50,6 +52,27 @@ fn keep_better(edit best: Safe?, take candidate: Plan?) {
   safe = Safe.of(candidate else return) else return
   if best is some(rival) and rival.margin() >= safe.margin() { return }
   best = safe
+}
+
+// Shares the flow so that the harder-worked pump has the most to spare. None if every way of
+// sharing it is past a pump's table.
+fn side_by_side_plan(flow: Flow) -> Plan? {
+  claim if result is some(plan) {
+    plan.flow == flow and plan.pumping.second is some(:beside(_))
+  }
+
+  demand = flow.gpm[0]
+  var best: (Gpm, Psi)? = none
+  for share in 1..demand {
+    spare_capacity = flow.layout.spare.capacity_at(share) else break
+    first_capacity = flow.layout.pump.capacity_at(demand - share) else continue
+    capacity = min(first_capacity, spare_capacity)
+    if best is some((_, most)) and most >= capacity { continue }
+    best = (share, capacity)
+  }
+
+  (best_share, _) = try best
+  Plan(flow, Pumping { ..one_pump.lowest_plan(flow).pumping, second: :beside(best_share) })
 }
 
 // The best settings for a relay at the point `at`. None if a flow is past its pump's table.
