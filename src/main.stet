@@ -5,16 +5,25 @@
 // reply can simply ask again.
 
 import cli
+import cores
 import io
 import net
 import serving
 import settings
 import tasks
+import server/rate
 import ./answer { answer }
 import ./tables { Tables }
 
 // The most that UDP can carry, so that no request is dropped for its size without a word.
 const max_datagram_size = 65_535
+
+// The bytes that one address may send. This bounds the work that it can cause, and the replies that
+// a forger can aim at it. It's generous, since a radio gateway may speak for every handheld.
+const request_bytes = rate.Rate { name: "request bytes", n: 16_384, per: 1s, burst: 131_072 }
+
+// A smaller datagram is charged as this many bytes.
+const min_charge = 256
 
 data Options is cli.Cli {
   listen: net.Address,  // where the handhelds send their requests
@@ -33,7 +42,12 @@ fn next_datagram(socket: net.Socket) -> tasks.Next<Datagram> {
 }
 
 fn handle_datagram(socket: net.Socket, tables: Tables, datagram: Datagram) {
-  reply = answer(tables, datagram.bytes) else return
+  sender = datagram.sender.endpoint() else panic("a UDP sender has an address")
+  charge = max(datagram.bytes.size, min_charge)
+  if not rate.spend(request_bytes, "{sender.address}", charge) { return }
+
+  // Searching for a second pump's place can be slow, so it's kept off the core that receives.
+  some(some(reply)) = cores.compute(() => answer(tables, datagram.bytes)) else return
 
   // A reply that can't be sent is like one that the radio lost: the handheld asks again.
   _ = Udp.reply(socket, datagram.sender, reply)

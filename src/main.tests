@@ -1,5 +1,5 @@
 // These tests run the real main on a simulated network and clock.
-import server/scenarios { checkpoint, send_sigterm, udp_connect_to, write_bytes }
+import server/scenarios { checkpoint, send_sigterm, udp_connect_to, wait, write_bytes }
 import ./samples { tables_json }
 
 with scenarios
@@ -17,6 +17,46 @@ fn with_server(scenario: fn()) {
 fn ask(handheld: Str, packet: [u8]) -> Text {
   udp_connect_to(handheld, 8090)
   write_bytes(handheld, packet, 1s).bytes().utf8_lossy()
+}
+
+fn level_lay(id: Int, length: Int) -> Text {
+  "PLAN {id} portable\nhose pump a 1 {length} 0\nnozzle a tip-10 open\n"
+}
+
+test "a layout is approved, and asking again gets the same reply" {
+  with_server(() => {
+    approval = """
+      APPROVED 7
+      pump portable set=60 gpm=10 reserve=275
+      weakest a
+      hose pump a gpm=10 friction=10 peak=60
+      nozzle a gpm=10 psi=50 gate=0
+
+      """
+    for _ in 0..2 { expect ask("ann", level_lay(7, 400)) == approval }
+  })
+}
+
+test "handhelds that ask at once each get their own setting" {
+  with_server(() => {
+    replies = simulate(
+      only: [],
+      () => tasks.map_index(3, i => ask("crew-{i}", level_lay(i, 400 * (i + 1)))),
+    )
+    for i, reply in replies {
+      expect reply.starts_with("APPROVED {i}\npump portable set={60 + 10 * i} ")
+    }
+  })
+}
+
+test "an address that sends too much is ignored, until it slows down" {
+  with_server(() => {
+    large = level_lay(7, 400).pad_end(50_000)
+    expect ask("ann", large) != "" and ask("ann", large) != ""
+    expect ask("ann", large) == ""
+    wait(3s)
+    expect ask("ann", large) != ""
+  })
 }
 
 test "a pump that isn't in the tables is named" {

@@ -13,11 +13,29 @@ def command(tables):
     return [os.environ["PROGRAM"], "--listen", f"127.0.0.1:{PORT}", "--tables", tables]
 
 
-def ask(packet):
-    with socket.socket(socket.AF_INET, socket.SOCK_DGRAM) as handheld:
-        handheld.settimeout(20)
-        handheld.sendto(packet.encode(), ("127.0.0.1", PORT))
+def send(packet):
+    handheld = socket.socket(socket.AF_INET, socket.SOCK_DGRAM)
+    handheld.settimeout(30)
+    handheld.sendto(packet.encode(), ("127.0.0.1", PORT))
+    return handheld
+
+
+def receive(handheld):
+    with handheld:
         return handheld.recv(65535).decode()
+
+
+def ask(packet):
+    return receive(send(packet))
+
+
+def largest_request():
+    """200 stretches and 100,000 feet of hose, all flowing, in 8192 bytes."""
+    points = ["pump"] + [f"point-{number}" for number in range(1, 201)]
+    lines = ["PLAN large portable"]
+    lines += [f"hose {points[i]} {points[i + 1]} 2.5 500 {i // 4}" for i in range(200)]
+    lines += ["nozzle point-200 mop-5 open"]
+    return "\n".join(lines).ljust(8192)
 
 
 def check_bad_tables():
@@ -29,6 +47,15 @@ def check_bad_tables():
 
 def check_requests():
     assert ask("PLAN 7 mini".ljust(65507)) == "INVALID 7\nthe packet is over 8192 bytes\n"
+
+    # Many crews ask at once, while the server searches the largest layouts.
+    searches = [send(largest_request()) for _ in range(4)]
+    crews = [send(f"PLAN {i} mini\nhose pump a 1 400 0\nnozzle a tip-10 open") for i in range(50)]
+    for i, crew in enumerate(crews):
+        assert receive(crew).startswith(f"APPROVED {i}\npump mini set=60 ")
+    for search in searches:
+        reply = receive(search)
+        assert reply.startswith("SECOND-PUMP large\n") and reply.count("\nhose ") == 201, reply
 
 
 check_bad_tables()
