@@ -160,3 +160,16 @@ test "a flow that's too much for one pump is shared with a second beside it" {
     "hose pump wye gpm=125 friction=4 peak=116",
   ]
 }
+
+test "a shut branch above the pump's reach needs no pressure, and shows none" {
+  lines = reply_to([
+    "PLAN 7 mini",
+    "hose pump a 1 400 0",
+    "hose pump ledge 1 1000 500",
+    "hose ledge summit 1 1000 900",
+    "nozzle a tip-10 open",
+    "nozzle summit tip-10 shut",
+  ])
+  expect lines[..2] == ["APPROVED 7", "pump mini set=60 gpm=10 reserve=50"]
+  expect lines.has("hose ledge summit gpm=0 friction=0 peak=0")
+}
