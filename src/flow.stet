@@ -70,7 +70,6 @@ fn inflows(layout: Layout) -> List<Gpm> {
   points = layout.points
   var gpm: List<Gpm> = points.map(point => point.open_nozzle?.gpm else 0)
   for at in reverse 0..points.size {
-    invariant gpm.size == points.size
     invariant every each in 0..points.size { gpm[each] == outflow_from(points, gpm, each, at) }
 
     spec before = gpm

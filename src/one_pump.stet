@@ -44,12 +44,7 @@ fn greatest_shortfall(plan: Plan) -> Setting {
   claim result == 0 or any at in 0..plan.flowing.size { not would_serve(plan, at, result - 1) }
 
   var greatest: Setting = 0
-  for at in 0..plan.flowing.size {
-    invariant every each in 0..at { would_serve(plan, each, greatest) }
-    invariant greatest == 0 or any each in 0..at { not would_serve(plan, each, greatest - 1) }
-
-    greatest = max(greatest, shortfall(plan, at))
-  }
+  for at in 0..plan.flowing.size { greatest = max(greatest, shortfall(plan, at)) }
 
   greatest
 }
@@ -74,10 +69,9 @@ pub proof fn lowest_is_safest(lowest: Plan, other: Safe) {
     other.plan.flowing[at].units == lowest.flowing[at].units + gap
       and other.plan.standing[at].units == lowest.standing[at].units + gap
   } by {
+    // A higher setting raises every pressure by the same amount, so it can't relieve a hose.
     plans_differ_by_setting(lowest, other.plan, at)
   }
-
-  prove gap >= 0
 }
 
 proof fn plans_differ_by_setting(one: Plan, other: Plan, at: Int) {

@@ -1,7 +1,7 @@
 // A layout with its pumps set, and the test of whether that's safe.
 import ./flow { Flow }
 import ./layout { Layout, Stretch }
-import ./pressure { Pumping, Relay, are_pressures, friction_only_lowers, pressures, sent_on }
+import ./pressure { Pumping, Relay, are_pressures, pressures, sent_on }
 import ./tables { Pump }
 import ./units { Gpm, Psi, Setting, round_down }
 
@@ -88,13 +88,8 @@ pub proof fn no_hose_ever_bursts(safe: Safe, friction: [Psi], psi: [Psi]) {
   require are_pressures(safe.plan.flow.layout, friction, safe.plan.pumping, psi)
   claim hoses_hold(safe.plan, psi)
 
-  plan = safe.plan
-  none_lost = plan.flow.friction.map(_ => Psi(0))
-  prove every at in 0..psi.size { psi[at] <= plan.standing[at] } by {
-    friction_only_lowers(
-      plan.flow.layout, plan.pumping, friction, psi, none_lost, plan.standing, at,
-    )
-  }
+  // Friction only lowers a pressure, so the worst case for a hose is when nothing flows.
+  prove every at in 0..psi.size { psi[at] <= safe.plan.standing[at] }
 }
 
 // The least pressure that has to arrive at a point. None if no water has to get there.

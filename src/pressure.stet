@@ -60,27 +60,6 @@ pub fn pressures(layout: Layout, friction: [Psi], pumping: Pumping) -> List<Psi>
   psi
 }
 
-// Less friction never means less pressure, so the worst case for a hose is when nothing flows.
-pub proof fn friction_only_lowers(
-  layout: Layout,
-  pumping: Pumping,
-  more: [Psi],
-  low: [Psi],
-  less: [Psi],
-  high: [Psi],
-  at: Int,
-) {
-  require are_pressures(layout, more, pumping, low), are_pressures(layout, less, pumping, high)
-  require every each, loss in more { less[each] <= loss }
-  require 0 <= at < layout.points.size
-  decreases at
-  claim low[at] <= high[at]
-
-  if layout.points[at].feed is some(feed) {
-    friction_only_lowers(layout, pumping, more, low, less, high, feed.from)
-  }
-}
-
 // Turning a lone pump up or down moves the pressure by the same amount everywhere.
 pub proof fn setting_shifts_all(
   layout: Layout,

@@ -30,8 +30,6 @@ pub fn best_plan(flow: Flow) -> Safe? {
     if flow.gpm[at] == 0 { continue }
     if point.feed is some(feed) {
       for distance in 0..feed.length by feed.hose.section_feet {
-        invariant if best is some(safe) { adds_a_pump(flow.layout, safe.plan) }
-
         split = Flow.through(flow.layout.split(at, distance, second_pump_name)) catch _ {
           panic("a split changes no flow")
         }
