@@ -13,3 +13,18 @@
 4. No pump is asked for more than its table says it can give.
 5. Equipment that's missing from the tables is named, and never guessed at.
 6. Nobody is sent for a second pump if one would do.
+
+## Other rules
+- Water loses 0.434 psi for each foot that it rises. Losses in fittings and on the first pump's suction side aren't counted, unless the tables allow for them.
+- Between two rows, a table is read along a straight line. A flow below the first row reads as that row, but a hose with no flow has no friction. Nothing is read past the last row.
+- Pressures are worked out in thousandths of a psi. A reply rounds friction, peaks and needs up, and the other pressures down.
+- Pressure mustn't fall below 0 at any point that water has to flow through. A shut branch needs no pressure, but has to hold what reaches it.
+- Being exactly at a rating, a capacity or a nozzle's pressure is allowed. No margin of safety is added to the tables'.
+- A second pump goes where the pump or hose that's nearest its limit has the most whole psi to spare. Of equal places, `beside pump` comes first, and then the earliest along the request's hoses. Couplings are counted from a stretch's start, and their heights are rounded to a foot toward it.
+- A second pump in the line never lowers the pressure that reaches it. A third pump is never proposed.
+- Of equally weak nozzles, the one on the earlier `hose` line is named.
+- Names have to match the tables exactly, so `1.50` isn't `1.5`. An unknown spare or shut nozzle is reported even if it wouldn't be used.
+- A request is INVALID if no nozzle is open, if a hose spans more height than its length, if a hose leaves a nozzle, or if it names a point twice or calls one `pump` or `pump2`.
+- A request may have 8,192 bytes of UTF-8, 200 stretches, 100,000 feet of hose, heights within 30,000 feet and an id of 64 bytes. If its id is missing or too long, the reply's is `?`.
+- A reply is one datagram, which is often two or three times the request's size.
+- One address may send 16 KiB a second, in bursts of 128 KiB, and a packet counts as at least 256 bytes. Packets past that get no reply.

@@ -99,7 +99,8 @@ fn obstacles(asked: Request, plan: Plan) -> Text {
   duty = plan.first_duty()
   var text = match duty.capacity {
     none => "pump-flow {asked.pump} gpm={duty.gpm}\n"
-    some(most) if duty.reserve() is none => "pump-short {asked.pump} gpm={duty.gpm} needs={round_up(duty.added)} gives={round_down(most)}\n"
+    some(most) if duty.reserve() is none => "pump-short {asked.pump} gpm={duty.gpm}"
+      + " needs={round_up(duty.added)} gives={round_down(most)}\n"
     some(_) => ""
   }
 
