@@ -1,5 +1,7 @@
 // The agency's tables of hoses, nozzles and pumps. The types refuse a file whose figures can't be
 // right, so the server never starts with one.
+part proofs/tables
+
 import json { Json }
 import ./units { Feet, Gpm, Length, Psi }
 
@@ -51,25 +53,47 @@ pub data Tables is Json {
   pumps: Map<Text, Pump>,
 }
 
-// `psi` is the figure of the first row that reaches this flow, or lies between it and the one
-// before.
-pub spec fn agrees_with(rows: [Row], gpm: Int, psi: Psi) -> Bool {
-  every at, row in rows {
-    if row.gpm >= gpm and every earlier in rows[..at] { earlier.gpm < gpm } {
-      if at == 0 or row.gpm == gpm {
-        psi == row.psi
-      } else {
-        rows[at - 1].psi <= psi <= row.psi or row.psi <= psi <= rows[at - 1].psi
-      }
-    }
+// A number of thousandths of a psi, before any rounding.
+spec data Fraction { over: Int, under: Int }
+
+// The exact figure at a flow: the first row's up to that row, and after it the average of the rows
+// on either side, weighted by how near each is.
+spec fn exact_reading(rows: [Row], gpm: Int) -> Fraction {
+  claim result.under > 0
+
+  at = rows.find_where(row => row.gpm >= gpm) else return Fraction { over: 0, under: 1 }
+  high = rows[at]
+  if at == 0 { return Fraction { over: high.psi.units, under: 1 } }
+  low = rows[at - 1]
+  Fraction {
+    over: low.psi.units * (high.gpm - gpm) + high.psi.units * (gpm - low.gpm),
+    under: high.gpm - low.gpm,
   }
+}
+
+spec fn Fraction.rounded_up(self) -> Int {
+  if @under > 0 { @over.ceil_div(@under) } else { 0 }
+}
+
+spec fn Fraction.rounded_down(self) -> Int {
+  if @under > 0 { @over.floor_div(@under) } else { 0 }
+}
+
+pub spec fn is_past(rows: [Row], gpm: Int) -> Bool {
+  every row in rows { row.gpm < gpm }
 }
 
 // Reads a table at a flow, along a straight line between the rows on either side. A flow below the
 // first row reads as that row. Past the last row there's no answer, since it would be a guess.
 fn read_at(rows: [Row], gpm: Gpm) -> TablePsi? {
-  claim (result is none) == every row in rows { row.gpm < gpm }
-  claim if result is some(psi) { agrees_with(rows, gpm, psi) }
+  claim (result is none) == is_past(rows, gpm)
+  claim if result is some(psi) and is_rising(rows) {
+    psi.units == exact_reading(rows, gpm).rounded_up()
+  }
+
+  claim if result is some(psi) and is_falling(rows) {
+    psi.units == exact_reading(rows, gpm).rounded_down()
+  }
 
   at = try rows.find_where(row => row.gpm >= gpm)
   after = rows[at]
@@ -83,18 +107,33 @@ fn read_at(rows: [Row], gpm: Gpm) -> TablePsi? {
 
 // The pressure that a length of this hose loses, rounded up. None if the flow is past its table.
 pub fn Hose.friction(self, length: Length, gpm: Gpm) -> Psi? {
+  spec exact = exact_reading(@friction_per_100_feet, gpm)
+  claim (result is none) == is_past(@friction_per_100_feet, gpm)
   claim if result is some(loss) { loss >= 0 }
-  claim (result is none) == (gpm != 0 and every row in @friction_per_100_feet { row.gpm < gpm })
+  claim if result is some(loss) {
+    loss.units == if gpm == 0 { 0 } else { (exact.rounded_up() * length).ceil_div(100) }
+  }
+
+  // Rounding never hides any friction, which would leave a nozzle short.
+  claim if result is some(loss) and gpm != 0 {
+    loss.units * 100 * exact.under >= exact.over * length
+  }
 
   if gpm == 0 { return 0 }
   per_100_feet = try read_at(@friction_per_100_feet, gpm)
-  Psi.units((per_100_feet.units * length).ceil_div(100))
+  units = (per_100_feet.units * length).ceil_div(100)
+  proof rounding_twice(exact, per_100_feet.units, length, units)
+  Psi.units(units)
 }
 
 // The most pressure that this pump can add at a flow. None if the flow is past its table.
 pub fn Pump.capacity_at(self, gpm: Gpm) -> Psi? {
-  claim (result is none) == every row in @capacity { row.gpm < gpm }
-  claim if result is some(psi) { agrees_with(@capacity, gpm, psi) }
+  spec exact = exact_reading(@capacity, gpm)
+  claim (result is none) == is_past(@capacity, gpm)
+  claim if result is some(psi) { psi.units == exact.rounded_down() }
+
+  // Rounding never credits a pump with more than its table does.
+  claim if result is some(psi) { psi.units * exact.under <= exact.over }
 
   try read_at(@capacity, gpm)
 }
