@@ -1,7 +1,6 @@
 // Turns a request's packet into its reply.
 import ./advice { advise }
 import ./equipment
-import ./flow { Flow }
 import ./reply
 import ./request
 import ./tables { Tables }
@@ -12,6 +11,5 @@ pub fn answer(tables: Tables, packet: [u8]) -> Text? {
   id = try request.reply_id(packet)
   asked = request.parse(packet) catch problem { return reply.invalid(id, problem) }
   layout = equipment.equip(tables, asked) catch names { return reply.unknown(id, names) }
-  flow = Flow.through(layout) catch problem { return reply.overflow(id, problem) }
-  reply.advised(id, asked, advise(flow))
+  reply.advised(id, asked, advise(layout))
 }

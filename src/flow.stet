@@ -1,5 +1,6 @@
 // The flow and the friction in each stretch, when every open nozzle draws its rated flow.
 import ./layout { Layout, Point }
+import ./tables { is_past }
 import ./units { Gpm, Psi }
 
 // What leaves a point: through its own nozzle, and through the stretches that start there.
@@ -42,14 +43,46 @@ pub type Flow {
     if point.feed is some(feed) { feed.hose.friction(feed.length, @gpm[at]) == @friction[at] }
   }
   claim every loss in @friction { loss >= 0 }
+  claim @friction[0] == 0
 
 // The stretch between these points would carry more than its friction table covers.
 pub data Overflow { from: Text, to: Text, gpm: Gpm }
 
+// This flow is past the table of the hose that feeds the point.
+spec fn is_too_much(point: Point, gpm: Gpm) -> Bool {
+  point.feed is some(feed) and is_past(feed.hose.friction_per_100_feet, gpm)
+}
+
+// `overflow` names the first stretch whose flow is past its table.
+spec fn is_first_overflow(points: [Point], gpm: [Gpm], overflow: Overflow) -> Bool {
+  gpm.size == points.size and any at, point in points {
+    point.feed is some(feed)
+      and is_too_much(point, gpm[at])
+      and points.get(feed.from)?.name == overflow.from
+      and point.name == overflow.to
+      and gpm[at] == overflow.gpm
+      and every earlier in 0..at { not is_too_much(points[earlier], gpm[earlier]) }
+  }
+}
+
 pub fn Flow.through(take layout: Layout) -> Flow {
   claim if succeeds { result.layout == old layout }
+  claim if fails overflow {
+    is_first_overflow(old layout.points, inflows(old layout), overflow)
+  }
+
+  // If the layout has any flow that balances and is within the tables, this finds it.
+  claim every other: Flow {
+    if other.layout == old layout { succeeds and result == other }
+  }
 
   gpm = inflows(layout)
+  prove every other: Flow {
+    if other.layout == layout { other.gpm == gpm }
+  } by {
+    only_one_balance(layout, gpm, other.gpm, 0)
+  }
+
   var friction = List<Psi>()
   for at, point in layout.points {
     friction.push(match point.feed {
@@ -95,5 +128,22 @@ proof fn one_more_stretch(points: [Point], before: [Gpm], after: [Gpm], at: Int,
     range_list(first, points.size),
     next => carried(points, after, at, next),
     next => carried(points, before, at, next),
+  )
+}
+
+// The open nozzles leave no choice of flows, so two lists that both balance are the same.
+proof fn only_one_balance(layout: Layout, one: [Gpm], other: [Gpm], first: Int) {
+  require one.size == layout.points.size, other.size == layout.points.size, 0 <= first
+  require every at in 0..one.size { one[at] == outflow(layout.points, one, at) }
+  require every at in 0..other.size { other[at] == outflow(layout.points, other, at) }
+  decreases max(one.size - first, 0)
+  claim every at in first..one.size { one[at] == other[at] }
+
+  if first >= one.size { return }
+  only_one_balance(layout, one, other, first + 1)
+  sum_same(
+    range_list(0, one.size),
+    next => carried(layout.points, one, first, next),
+    next => carried(layout.points, other, first, next),
   )
 }

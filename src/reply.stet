@@ -2,7 +2,6 @@
 // What's asked of equipment is rounded up, and what's available is rounded down.
 import ./advice { Advice }
 import ./equipment { Unknown }
-import ./flow { Overflow }
 import ./layout { Layout }
 import ./plan { Duty, Plan, Safe }
 import ./pressure { SecondPump }
@@ -19,15 +18,12 @@ pub fn unknown(id: Str, names: Unknown) -> Text {
   text
 }
 
-pub fn overflow(id: Str, problem: Overflow) -> Text {
-  "REFUSED {id}\nhose-flow {problem.from} {problem.to} gpm={problem.gpm}\n"
-}
-
 pub fn advised(id: Str, asked: Request, advice: Advice) -> Text {
   match advice {
     :approved(safe) => "APPROVED {id}\n{instructions(asked, safe)}"
     :second_pump(safe) => "SECOND-PUMP {id}\n{instructions(asked, safe)}"
     :refused(plan) => "REFUSED {id}\n{obstacles(asked, plan)}"
+    :overflow(hose) => "REFUSED {id}\nhose-flow {hose.from} {hose.to} gpm={hose.gpm}\n"
   }
 }
 
