@@ -47,14 +47,26 @@ spec fn are_parts_of(whole: Layout, point: Point, middle: Point, end: Point, at:
   near = middle.feed else return false
   far = end.feed else return false
   start = whole.points.get(feed.from) else return false
+  rise = end.height - start.height
   near.from == feed.from
     and far.from == at
     and near.hose == feed.hose
     and far.hose == feed.hose
     and near.length + far.length == feed.length
     and min(start.height, end.height) <= middle.height <= max(start.height, end.height)
+    and is_on_slope(middle.height - start.height, near.length, rise, feed.length)
     and middle.open_nozzle is none
     and end == Point { ..point, feed: far }
+}
+
+// On a slope that gains `rise` over `length`, the ground gains `part` over `distance`, or less than
+// a foot more. The same goes for what a downhill slope loses.
+spec fn is_on_slope(part: Int, distance: Int, rise: Int, length: Int) -> Bool {
+  if rise >= 0 {
+    part * length <= rise * distance < (part + 1) * length
+  } else {
+    (part - 1) * length < rise * distance <= part * length
+  }
 }
 
 spec fn is_renumbered(point: Point, moved: Point, at: Int) -> Bool {
@@ -69,6 +81,7 @@ spec fn is_renumbered(point: Point, moved: Point, at: Int) -> Bool {
 pub fn Layout.split(self, at: Size, distance: Length, name: Str) -> Layout {
   require at < @points.size and @points[at].feed is some(stretch) and distance < stretch.length
   claim is_split_of(self, result, at)
+  claim result.points[at].name == name and result.points[at].feed?.length == distance
 
   end = @points[at]
   feed = end.feed else panic("the point has a feed")
@@ -84,6 +97,7 @@ pub fn Layout.split(self, at: Size, distance: Length, name: Str) -> Layout {
 fn height_along(start: Height, end: Height, distance: Length, length: Length) -> Height {
   require distance < length
   claim min(start, end) <= result <= max(start, end)
+  claim is_on_slope(result - start, distance, end - start, length)
 
   start + (end - start) * distance / length
 }

@@ -1,6 +1,6 @@
 // Searches for a place for a second pump. The search only suggests plans: `Safe.of` decides.
 import ./flow { Flow }
-import ./layout { Layout, is_split_of }
+import ./layout { Layout, Point, is_split_of }
 import ./one_pump { shortfall }
 import ./plan { Plan, Safe, need }
 import ./pressure { Pumping, Relay }
@@ -12,9 +12,17 @@ pub spec fn adds_a_pump(layout: Layout, plan: Plan) -> Bool {
   match plan.pumping.second {
     none => false
     some(:beside(_)) => plan.flow.layout == layout
-    some(:relay(relay)) =>
-      plan.flow.layout == layout or is_split_of(layout, plan.flow.layout, relay.at)
+    some(:relay(relay)) => plan.flow.layout == layout
+      or (is_split_of(layout, plan.flow.layout, relay.at)
+        and is_pump_at_coupling(plan.flow.layout.points[relay.at]))
   }
+}
+
+// Nobody has to cut a hose to put the pump in.
+spec fn is_pump_at_coupling(point: Point) -> Bool {
+  point.name == second_pump_name
+    and point.feed is some(feed)
+    and feed.length % feed.hose.section_feet == 0
 }
 
 // Tries beside the first pump, and then at each coupling and point that water flows through, in the
@@ -34,6 +42,11 @@ pub fn best_plan(flow: Flow) -> Safe? {
           panic("a split changes no flow")
         }
 
+        prove distance % feed.hose.section_feet == 0
+        prove split.layout.points[at].feed is some(near)
+          and near.hose == feed.hose
+          and near.length == distance
+        prove is_pump_at_coupling(split.layout.points[at])
         keep_better(edit best, relay_plan(split, at))
       }
     }
