@@ -106,10 +106,31 @@ fn Plan.starves_a_point(self) -> Bool {
 
 // The highest pressure in `feed`, which is the stretch that ends at the point `at`.
 pub fn Plan.peak(self, feed: Stretch, at: Size) -> Psi {
+  claim result == highest_in(self, @standing, feed, at)
+
   max(@pumping.leaving(feed.from, @standing[feed.from]), @standing[at])
 }
 
-// How far that stays below the hose's rating. It's negative if the hose would burst.
+// The pressure at whichever end of that stretch has more.
+spec fn highest_in(plan: Plan, psi: [Psi], feed: Stretch, at: Int) -> Psi {
+  start = psi.get(feed.from) else 0
+  max(sent_on(plan.pumping, feed.from, start), psi.get(at) else 0)
+}
+
+// Whichever nozzles the crew shuts, no hose gets more than the peak that they were told.
+pub proof fn no_peak_is_passed(plan: Plan, friction: [Psi], psi: [Psi]) {
+  require every loss in friction { loss >= 0 }
+  require are_pressures(plan.flow.layout, friction, plan.pumping, psi)
+  claim every at, point in plan.flow.layout.points {
+    if point.feed is some(feed) {
+      highest_in(plan, psi, feed, at) <= highest_in(plan, plan.standing, feed, at)
+    }
+  }
+
+  prove every at in 0..psi.size { psi[at] <= plan.standing[at] }
+}
+
+// How far the peak stays below the hose's rating. It's negative if the hose would burst.
 pub fn Plan.hose_margin(self, feed: Stretch, at: Size) -> Psi {
   feed.hose.rated_psi - @peak(feed, at)
 }
@@ -125,6 +146,9 @@ pub data Duty { setting: Setting, gpm: Gpm, added: Psi, capacity: Psi? }
 
 // The pressure that the pump has to spare. None if it can't do this duty.
 pub fn Duty.reserve(self) -> Psi? {
+  claim if result is some(spare) { spare >= 0 and @capacity == @added + spare }
+  claim (result is none) == not (@capacity is some(most) and @added <= most)
+
   capacity = try @capacity
   if @added <= capacity { capacity - @added } else { none }
 }
@@ -171,28 +195,41 @@ fn Plan.overworks_a_pump(self) -> Bool {
 // How much more than its rated pressure the open nozzle at a point gets, which the crew gates off.
 // None if no nozzle is open there.
 pub fn Plan.surplus(self, at: Size) -> Psi? {
+  claim result?.units == excess(self, at)
+
   nozzle = try @flow.layout.points[at].open_nozzle
   @flowing[at] - nozzle.psi
+}
+
+// The same in thousandths of a psi, for claims.
+spec fn excess(plan: Plan, at: Int) -> Int? {
+  nozzle = try plan.flow.layout.points.get(at)?.open_nozzle
+  psi = try plan.flowing.get(at)
+  psi.units - nozzle.psi.units
+}
+
+// Of the points before `end`, none has a weaker open nozzle, and no earlier one has one as weak.
+spec fn is_weakest(plan: Plan, weakest: Int, end: Int) -> Bool {
+  least = excess(plan, weakest) else return false
+  weakest < end and every at in 0..end {
+    if excess(plan, at) is some(other) { least < other or (least == other and weakest <= at) }
+  }
 }
 
 // The point of the open nozzle that would be the first to fall short.
 pub fn Plan.weakest_nozzle(self) -> Size? {
   claim if result is some(weakest) {
-    weakest < @flowing.size
-      and @surplus(weakest) is some(least)
-      and every at in 0..@flowing.size { (@surplus(at) else least) >= least }
+    is_weakest(self, weakest, @flowing.size)
   } else {
-    every at in 0..@flowing.size { @surplus(at) is none }
+    every point in @flow.layout.points { point.open_nozzle is none }
   }
 
   var weakest: (Size, Psi)? = none
   for at in 0..@flowing.size {
     invariant if weakest is some((point, least)) {
-      point < at
-        and @surplus(point) == least
-        and every each in 0..at { (@surplus(each) else least) >= least }
+      is_weakest(self, point, at) and excess(self, point) == least.units
     } else {
-      every each in 0..at { @surplus(each) is none }
+      every each in 0..at { @flow.layout.points[each].open_nozzle is none }
     }
 
     surplus = @surplus(at) else continue

@@ -17,6 +17,14 @@ pub type Setting = Size
 // The weight of water: the pressure that's lost for each foot of rise.
 pub const psi_per_foot: Psi = 0.434
 
-pub fn round_up(psi: Psi) -> Int { psi.units.ceil_div(1000) }
+pub fn round_up(psi: Psi) -> Int {
+  claim (result - 1) * 1000 < psi.units <= result * 1000
 
-pub fn round_down(psi: Psi) -> Int { psi.units.floor_div(1000) }
+  psi.units.ceil_div(1000)
+}
+
+pub fn round_down(psi: Psi) -> Int {
+  claim result * 1000 <= psi.units < (result + 1) * 1000
+
+  psi.units.floor_div(1000)
+}
