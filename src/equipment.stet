@@ -36,7 +36,7 @@ pub fn equip(tables: Tables, asked: Request) -> Layout {
     tables.pumps.get(asked.pump) == result.pump
       and tables.pumps.get(asked.spare) == result.spare
       and result.points.size == asked.hoses.size + 1
-      and result.points[0].height == 0
+      and result.points[0] == Point { name: first_pump_name, height: 0 }
       and every index, line in asked.hoses { is_as_asked(tables, line, result.points[index + 1]) }
   }
 

@@ -19,6 +19,15 @@ pub fn unknown(id: Str, names: Unknown) -> Text {
 }
 
 pub fn advised(id: Str, asked: Request, advice: Advice) -> Text {
+  // The verdict and the first pump's setting are those of the advice.
+  claim match advice {
+    :approved(safe) =>
+      result.starts_with("APPROVED {id}\npump {asked.pump} set={safe.plan.pumping.setting} ")
+    :second_pump(safe) =>
+      result.starts_with("SECOND-PUMP {id}\npump {asked.pump} set={safe.plan.pumping.setting} ")
+    :refused(_) | :overflow(_) => result.starts_with("REFUSED {id}\n")
+  }
+
   match advice {
     :approved(safe) => "APPROVED {id}\n{instructions(asked, safe)}"
     :second_pump(safe) => "SECOND-PUMP {id}\n{instructions(asked, safe)}"
