@@ -33,6 +33,13 @@ pub type Request {
   // Each stretch starts at an earlier point, so they form a tree with the pump at its root.
   claim every index, hose in @hoses { hose.from <= index }
 
+  // A reply refers to the points by name, so no name can mean two places.
+  claim every index, hose in @hoses {
+    hose.to != first_pump_name
+      and hose.to != second_pump_name
+      and every earlier in 0..index { @hoses[earlier].to != hose.to }
+  }
+
 pub data Invalid { reason: Text }
 
 // Returns the id that the reply repeats, or none if the packet isn't a request at all. A missing or
@@ -46,7 +53,16 @@ pub fn reply_id(packet: [u8]) -> Text? {
   }
 }
 
+// Each stretch ends in a nozzle or feeds another, but not both, and some nozzle is open.
+spec fn is_whole(hoses: [HoseLine]) -> Bool {
+  (every index, hose in hoses {
+    (hose.nozzle is none) == any next in hoses { next.from == index + 1 }
+  }) and any hose in hoses { hose.nozzle is some(nozzle) and nozzle.is_open }
+}
+
 pub fn parse(packet: [u8]) -> Request {
+  claim if succeeds { is_whole(result.hoses) }
+
   if packet.size > max_packet_size {
     fail Invalid { reason: "the packet is over {max_packet_size} bytes" }
   }
@@ -130,6 +146,8 @@ fn Request.add_nozzle(edit self, point: Str, take nozzle: NozzleLine) {
 // Checks what no single line shows. A hose that leads nowhere is likelier to have lost its nozzle's
 // line than to be capped, and leaving out that flow would approve too low a setting.
 fn Request.check_whole(self) {
+  claim succeeds == (is_whole(@hoses) and @hoses.sum(hose => hose.length) <= max_total_length)
+
   if @hoses.sum(hose => hose.length) > max_total_length {
     fail Invalid { reason: "over {max_total_length} feet of hose" }
   }
