@@ -3,100 +3,35 @@
 import json
 import random
 import ./answer { answer }
+import ./hills { Hill, Kind, Legs, Model, Pick, Reading }
+import ./hills { highest_rating, random_hill, random_kit, round_kit }
 import ./tables { Tables }
-
-// The equipment is tiny, so that there are few settings to try, and its tables are straight lines.
-const tiny_tables = `
-  {
-    "hoses": {
-      "thin": { "rated_psi": 30, "section_feet": 50,
-        "friction_per_100_feet": [{ "gpm": 0, "psi": 0 }, { "gpm": 8, "psi": 4 }] },
-      "wide": { "rated_psi": 40, "section_feet": 50,
-        "friction_per_100_feet": [{ "gpm": 0, "psi": 0 }, { "gpm": 40, "psi": 4 }] }
-    },
-    "nozzles": { "fine": { "gpm": 1, "psi": 12 }, "coarse": { "gpm": 4, "psi": 6 } },
-    "pumps": {
-      "small": { "min_intake_psi": 2,
-        "capacity": [{ "gpm": 0, "psi": 20 }, { "gpm": 6, "psi": 8 }] },
-      "big": { "min_intake_psi": 3,
-        "capacity": [{ "gpm": 0, "psi": 34 }, { "gpm": 9, "psi": 16 }] }
-    }
-  }
-  `
-
-const highest_rating = 40
-
-table Kind | rating: Int | loss_per_gpm_foot: Int | max_gpm: Int {
-  thin     | 30_000      | 5                      | 8
-  wide     | 40_000      | 1                      | 40
-}
-
-table Tip | gpm: Int | needs: Int {
-  fine    | 1        | 12_000
-  coarse  | 4        | 6_000
-}
-
-table Model | intake: Int | shutoff: Int | max_gpm: Int {
-  small     | 2_000       | 20_000       | 6
-  big       | 3_000       | 34_000       | 9
-}
-
-type Span = Int where 30 <= it <= 160
-type Rise = Int where -25 <= it <= 30
-
-// A stretch starts `back` points before the latest one. Its nozzle is used if nothing follows it.
-data Leg { back: u8, kind: Kind, length: Span, rise: Rise, tip: Tip, is_open: Bool }
-type Legs = List<Leg> where 1 <= it.size <= 5
-
-// Point 0 is the pump, and leg i ends at point i + 1.
-data Hill { pump: Model, spare: Model, legs: Legs }
 
 type Place = nowhere | beside(share: Int) | at(point: Int) | along(point: Int, distance: Int)
 data Setup { place: Place, first: Int, second: Int }
 
-fn Hill.start(self, point: Int) -> Int { point - 1 - @legs[point - 1].back % point }
-
-fn Hill.is_end(self, point: Int) -> Bool {
-  every next in 1..=@legs.size { @start(next) != point }
-}
-
-// The last nozzle is always open, so that one is.
-fn Hill.open_tip(self, point: Int) -> Tip? {
-  if not @is_end(point) { return none }
-  if @legs[point - 1].is_open or point == @legs.size { @legs[point - 1].tip } else { none }
-}
-
-fn Hill.height(self, point: Int) -> Int {
-  if point == 0 { 0 } else { @height(@start(point)) + @legs[point - 1].rise }
-}
-
-fn Hill.gpm(self, point: Int) -> Int {
-  var total = @open_tip(point)?.gpm else 0
-  for next in 1..=@legs.size {
-    if @start(next) == point { total += @gpm(next) }
+// Reads a table, and rounds away from the earlier row.
+fn look_up(rows: [Reading], gpm: Int) -> Int? {
+  if gpm <= rows[0].gpm { return rows[0].psi }
+  for at in 1..rows.size {
+    (low, high) = (rows[at - 1], rows[at])
+    if gpm > high.gpm { continue }
+    change = (high.psi - low.psi) * (gpm - low.gpm)
+    return low.psi + change.sign() * change.abs().ceil_div(high.gpm - low.gpm)
   }
 
-  total
+  none
 }
 
-fn name(point: Int) -> Text {
-  if point == 0 { "pump" } else { "{point}" }
-}
-
-fn Hill.packet(self) -> Text {
-  var text = "PLAN 1 {@pump.name} {@spare.name}\n"
-  for index, leg in @legs {
-    point = index + 1
-    text.add("hose {name(@start(point))} {point} {leg.kind.name} {leg.length} {@height(point)}\n")
-    state = if @open_tip(point) is none { "shut" } else { "open" }
-    if @is_end(point) { text.add("nozzle {point} {leg.tip.name} {state}\n") }
-  }
-
-  text
+fn Kind.loss(self, gpm: Int, length: Int) -> Int? {
+  if gpm == 0 { return 0 }
+  per_100_feet = try look_up(@friction, gpm)
+  (per_100_feet * length).ceil_div(100)
 }
 
 fn Model.reserve(self, gpm: Int, added: Int) -> Int {
-  if gpm > @max_gpm { -1 } else { @shutoff - 2000 * gpm - added }
+  most = look_up(@capacity, gpm) else return -1
+  most - added
 }
 
 // The water at some spot: its pressure while it flows and once it stands, and the least that any
@@ -104,10 +39,15 @@ fn Model.reserve(self, gpm: Int, added: Int) -> Int {
 data Water { gpm: Int, flowing: Int, standing: Int, margin: Int }
 
 fn Water.run(edit self, kind: Kind, length: Int, rise: Int) {
+  loss = kind.loss(@gpm, length) else {
+    @margin = -1
+    return
+  }
+
   @margin = min(@margin, kind.rating - @standing)
-  @flowing -= 434 * rise + kind.loss_per_gpm_foot * @gpm * length
+  @flowing -= 434 * rise + loss
   @standing -= 434 * rise
-  @margin = if @gpm > kind.max_gpm { -1 } else { min(@margin, kind.rating - @standing) }
+  @margin = min(@margin, kind.rating - @standing)
 }
 
 fn Water.boost(edit self, spare: Model, setting: Int) {
@@ -125,20 +65,21 @@ fn Hill.follow(self, setup: Setup, point: Int, take water: Water, edit nozzles: 
   }
 
   if water.margin < 0 or (water.gpm > 0 and water.flowing < 0) { return -1 }
-  if setup.place == :at(point) { water.boost(@spare, setup.second) }
+  if setup.place == :at(point) { water.boost(@kit.models[@spare], setup.second) }
 
   var margin = water.margin
   for index, leg in @legs {
     next = index + 1
     if @start(next) != point { continue }
+    kind = @kit.kinds[leg.kind]
     var branch = Water { ..water, gpm: @gpm(next) }
     if setup.place is :along(end, distance) and end == next {
       rise = leg.rise * distance / leg.length
-      branch.run(leg.kind, distance, rise)
-      branch.boost(@spare, setup.second)
-      branch.run(leg.kind, leg.length - distance, leg.rise - rise)
+      branch.run(kind, distance, rise)
+      branch.boost(@kit.models[@spare], setup.second)
+      branch.run(kind, leg.length - distance, leg.rise - rise)
     } else {
-      branch.run(leg.kind, leg.length, leg.rise)
+      branch.run(kind, leg.length, leg.rise)
     }
 
     margin = min(margin, @follow(setup, next, branch, edit nozzles))
@@ -150,11 +91,12 @@ fn Hill.follow(self, setup: Setup, point: Int, take water: Water, edit nozzles: 
 // The least that any pump or hose has to spare, which is negative if the setup isn't safe, and the
 // pressure at each open nozzle.
 fn Hill.trial(self, setup: Setup) -> (Int, [Int; 6]) {
+  (pump, spare) = (@kit.models[@pump], @kit.models[@spare])
   gpm = @gpm(0)
   psi = setup.first * 1000
   margin = match setup.place {
-    :beside(share) => min(@pump.reserve(gpm - share, psi), @spare.reserve(share, psi))
-    else => @pump.reserve(gpm, psi)
+    :beside(share) => min(pump.reserve(gpm - share, psi), spare.reserve(share, psi))
+    else => pump.reserve(gpm, psi)
   }
 
   var nozzles = [0; 6]
@@ -175,7 +117,8 @@ fn Hill.widest_margin_of_two(self) -> Int {
   for share in 1..@gpm(0) { places.push(:beside(share)) }
   for index, leg in @legs {
     places.push(:at(index + 1))
-    for distance in 0..leg.length by 50 { places.push(:along(index + 1, distance)) }
+    section = @kit.kinds[leg.kind].section
+    for distance in 0..leg.length by section { places.push(:along(index + 1, distance)) }
   }
 
   for place in places {
@@ -244,7 +187,7 @@ fn Reply.is_balanced(self) -> Bool {
 // Returns the kind of reply that it got.
 fn compare_with_model(hill: Hill) -> Text {
   text =
-    answer(json.decode<Tables>(tiny_tables), hill.packet()) else panic("a request gets a reply")
+    answer(json.decode<Tables>(hill.kit.json()), hill.packet()) else panic("a request gets a reply")
   reply = Reply { lines: text.lines().map(line => "{line}") }
   lone_setting = hill.lowest_lone_setting()
   if reply.lines[0] == "REFUSED 1" {
@@ -277,24 +220,32 @@ fn compare_with_model(hill: Hill) -> Text {
   reply.line("place").words().list()[1]
 }
 
-test "the reply agrees with the model" (hill: Hill) { _ = compare_with_model(hill) }
-
-fn random_hill(edit rng: random.Rng) -> Hill {
-  legs = List.filled_by(1 + rng.below(5), _ => Leg {
-    back: u8(rng.below(3)),
-    kind: Kind.all[rng.below(2)],
-    length: 30 + rng.below(131),
-    rise: rng.below(56) - 25,
-    tip: Tip.all[rng.below(2)],
-    is_open: rng.below(4) > 0,
-  })
-
-  Hill { pump: Model.all[rng.below(2)], spare: Model.all[rng.below(2)], legs }
+test "the reply agrees with the model" (pump: Pick, spare: Pick, legs: Legs, seed: u32) {
+  var rng = random.new(seed)
+  for kit in [round_kit(), random_kit(edit rng)] {
+    _ = compare_with_model(Hill { kit, pump, spare, legs })
+  }
 }
+
+const every_kind_of_reply: List<Text> = ["approved", "at", "beside", "between", "refused"]
 
 test "it agrees on a thousand hills, which between them get every kind of reply" {
   set_time_limit(120s)
   var rng = random.new(1), kinds = Map<Text, Int>()
-  for _ in 0..1000 { kinds.increment(compare_with_model(random_hill(edit rng))) }
-  expect kinds.keys().sorted() == ["approved", "at", "beside", "between", "refused"]
+  for _ in 0..1000 {
+    kinds.increment(compare_with_model(random_hill(edit rng, round_kit())))
+  }
+
+  expect kinds.keys().sorted() == every_kind_of_reply
+}
+
+test "it agrees on a thousand more, each with uneven tables of its own" {
+  set_time_limit(120s)
+  var rng = random.new(2), kinds = Map<Text, Int>()
+  for _ in 0..1000 {
+    kit = random_kit(edit rng)
+    kinds.increment(compare_with_model(random_hill(edit rng, kit)))
+  }
+
+  expect kinds.keys().sorted() == every_kind_of_reply
 }

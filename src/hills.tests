@@ -1,0 +1,168 @@
+// Made-up equipment and hose lays, for the model. Pressures are in thousandths of a psi.
+import random
+
+pub data Reading { gpm: Int, psi: Int }
+pub data Kind { rating: Int, section: Int, friction: List<Reading> }
+pub data Tip { gpm: Int, needs: Int }
+pub data Model { intake: Int, capacity: List<Reading> }
+
+// There are two of each. They're named by a letter and their index, as h0, n1 and p0 are.
+pub data Kit { kinds: [Kind; 2], tips: [Tip; 2], models: [Model; 2] }
+pub type Pick = Int where 0 <= it <= 1
+
+// No hose is rated for more, so that there are few settings to try.
+pub const highest_rating = 40
+
+fn two_rows(first_psi: Int, gpm: Int, psi: Int) -> List<Reading> {
+  [Reading { gpm: 0, psi: first_psi }, Reading { gpm, psi }]
+}
+
+// Its figures are round, so pressures often land exactly on a limit, and places often tie.
+pub fn round_kit() -> Kit {
+  Kit {
+    kinds: [
+      Kind { rating: 30_000, section: 50, friction: two_rows(0, 8, 4_000) },
+      Kind { rating: 40_000, section: 50, friction: two_rows(0, 40, 4_000) },
+    ],
+    tips: [Tip { gpm: 1, needs: 12_000 }, Tip { gpm: 4, needs: 6_000 }],
+    models: [
+      Model { intake: 2_000, capacity: two_rows(20_000, 6, 8_000) },
+      Model { intake: 3_000, capacity: two_rows(34_000, 9, 16_000) },
+    ],
+  }
+}
+
+fn between(edit rng: random.Rng, low: Int, high: Int) -> Int { low + rng.below(high - low + 1) }
+
+// Up to five uneven rows, which may start above 0 gpm. Each changes the psi by `low` to `high`.
+fn random_rows(edit rng: random.Rng, psi: Int, low: Int, high: Int) -> List<Reading> {
+  var row = Reading { gpm: between(edit rng, 0, 4), psi }
+  var rows: List<Reading> = [row]
+  for _ in 0..rng.below(5) {
+    row.gpm += between(edit rng, 1, 7)
+    row.psi = max(0, row.psi + between(edit rng, low, high))
+    rows.push(row)
+  }
+
+  rows
+}
+
+fn random_kind(edit rng: random.Rng) -> Kind {
+  least_loss = rng.below(1_000)
+  Kind {
+    rating: between(edit rng, 25_000, highest_rating * 1000),
+    section: between(edit rng, 25, 80),
+    friction: random_rows(edit rng, least_loss, 0, 2_500),
+  }
+}
+
+fn random_tip(edit rng: random.Rng) -> Tip {
+  Tip { gpm: between(edit rng, 1, 4), needs: between(edit rng, 4_000, 14_000) }
+}
+
+fn random_model(edit rng: random.Rng) -> Model {
+  shutoff = between(edit rng, 18_000, 38_000)
+  Model { intake: rng.below(4_000), capacity: random_rows(edit rng, shutoff, -9_000, 0) }
+}
+
+pub fn random_kit(edit rng: random.Rng) -> Kit {
+  Kit {
+    kinds: [random_kind(edit rng), random_kind(edit rng)],
+    tips: [random_tip(edit rng), random_tip(edit rng)],
+    models: [random_model(edit rng), random_model(edit rng)],
+  }
+}
+
+fn psi_json(psi: Int) -> Text { "{psi / 1000}.{(psi % 1000).zero_pad(3)}" }
+
+fn row_json(gpm: Int, psi: Int) -> Text { "\{ \"gpm\": {gpm}, \"psi\": {psi_json(psi)} }" }
+
+fn rows_json(rows: [Reading]) -> Text {
+  "[{rows.map(row => row_json(row.gpm, row.psi)).join(", ")}]"
+}
+
+fn Kind.json(self) -> Text {
+  "\{ \"rated_psi\": {psi_json(@rating)}, \"section_feet\": {@section},"
+    + " \"friction_per_100_feet\": {rows_json(@friction)} }"
+}
+
+fn Model.json(self) -> Text {
+  "\{ \"min_intake_psi\": {psi_json(@intake)}, \"capacity\": {rows_json(@capacity)} }"
+}
+
+fn pair_json(letter: Str, items: [Text]) -> Text {
+  "\{ \"{letter}0\": {items[0]}, \"{letter}1\": {items[1]} }"
+}
+
+// The kit, as the agency would write it.
+pub fn Kit.json(self) -> Text {
+  hoses = pair_json("h", @kinds.map(kind => kind.json()))
+  nozzles = pair_json("n", @tips.map(tip => row_json(tip.gpm, tip.needs)))
+  pumps = pair_json("p", @models.map(model => model.json()))
+  "\{ \"hoses\": {hoses}, \"nozzles\": {nozzles}, \"pumps\": {pumps} }"
+}
+
+type Span = Int where 30 <= it <= 160
+type Rise = Int where -25 <= it <= 30
+
+// A stretch starts `back` points before the latest one. Its nozzle is used if nothing follows it.
+pub data Leg { back: u8, kind: Pick, length: Span, rise: Rise, tip: Pick, is_open: Bool }
+pub type Legs = List<Leg> where 1 <= it.size <= 5
+
+// Point 0 is the pump, and leg i ends at point i + 1.
+pub data Hill { kit: Kit, pump: Pick, spare: Pick, legs: Legs }
+
+pub fn random_hill(edit rng: random.Rng, take kit: Kit) -> Hill {
+  legs = List.filled_by(1 + rng.below(5), _ => Leg {
+    back: u8(rng.below(3)),
+    kind: rng.below(2),
+    length: between(edit rng, 30, 160),
+    rise: between(edit rng, -25, 30),
+    tip: rng.below(2),
+    is_open: rng.below(4) > 0,
+  })
+
+  Hill { kit, pump: rng.below(2), spare: rng.below(2), legs }
+}
+
+pub fn Hill.start(self, point: Int) -> Int { point - 1 - @legs[point - 1].back % point }
+
+fn Hill.is_end(self, point: Int) -> Bool {
+  every next in 1..=@legs.size { @start(next) != point }
+}
+
+// The last nozzle is always open, so that one is.
+pub fn Hill.open_tip(self, point: Int) -> Tip? {
+  if not @is_end(point) { return none }
+  leg = @legs[point - 1]
+  if leg.is_open or point == @legs.size { @kit.tips[leg.tip] } else { none }
+}
+
+pub fn Hill.height(self, point: Int) -> Int {
+  if point == 0 { 0 } else { @height(@start(point)) + @legs[point - 1].rise }
+}
+
+pub fn Hill.gpm(self, point: Int) -> Int {
+  var total = @open_tip(point)?.gpm else 0
+  for next in 1..=@legs.size {
+    if @start(next) == point { total += @gpm(next) }
+  }
+
+  total
+}
+
+pub fn name(point: Int) -> Text {
+  if point == 0 { "pump" } else { "{point}" }
+}
+
+pub fn Hill.packet(self) -> Text {
+  var text = "PLAN 1 p{@pump} p{@spare}\n"
+  for index, leg in @legs {
+    point = index + 1
+    text.add("hose {name(@start(point))} {point} h{leg.kind} {leg.length} {@height(point)}\n")
+    state = if @open_tip(point) is none { "shut" } else { "open" }
+    if @is_end(point) { text.add("nozzle {point} n{leg.tip} {state}\n") }
+  }
+
+  text
+}
