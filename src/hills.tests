@@ -102,22 +102,52 @@ pub fn Kit.json(self) -> Text {
   "\{ \"hoses\": {hoses}, \"nozzles\": {nozzles}, \"pumps\": {pumps} }"
 }
 
-type Span = Int where 30 <= it <= 160
-type Rise = Int where -25 <= it <= 30
+// The same equipment for hoses that are `feet` times as long, with its pressures and its tables'
+// flows multiplied. The nozzles draw as little as before, so that a layout can have many.
+pub fn Kit.scaled(self, feet: Int, psi: Int, gpm: Int) -> Kit {
+  var kit = copy self
+  for edit kind in kit.kinds {
+    kind.rating *= psi
+    for edit row in kind.friction {
+      row = Reading { gpm: row.gpm * gpm, psi: row.psi * psi / feet }
+    }
+  }
+
+  for edit tip in kit.tips { tip.needs *= psi }
+  for edit model in kit.models {
+    model.intake *= psi
+    for edit row in model.capacity { row = Reading { gpm: row.gpm * gpm, psi: row.psi * psi } }
+  }
+
+  kit
+}
 
 // A stretch starts `back` points before the latest one. Its nozzle is used if nothing follows it.
-pub data Leg { back: u8, kind: Pick, length: Span, rise: Rise, tip: Pick, is_open: Bool }
-pub type Legs = List<Leg> where 1 <= it.size <= 5
+pub data Leg { back: u8, kind: Pick, length: Int, rise: Int, tip: Pick, is_open: Bool }
+
+// Stet generates these, for hills on which every setup can be tried.
+type Span = Int where 30 <= it <= 160
+type Rise = Int where -25 <= it <= 30
+pub data ShortLeg { back: u8, kind: Pick, length: Span, rise: Rise, tip: Pick, is_open: Bool }
+pub type FewLegs = List<ShortLeg> where 1 <= it.size <= 5
+
+pub fn ShortLeg.leg(self) -> Leg {
+  Leg { back: @back, kind: @kind, length: @length, rise: @rise, tip: @tip, is_open: @is_open }
+}
+
+// How much the ground rises in the first part of the leg, rounded toward 0.
+pub fn Leg.rise_over(self, distance: Int) -> Int { @rise * distance / @length }
 
 // Point 0 is the pump, and leg i ends at point i + 1.
-pub data Hill { kit: Kit, pump: Pick, spare: Pick, legs: Legs }
+pub data Hill { kit: Kit, pump: Pick, spare: Pick, legs: List<Leg> }
 
-pub fn random_hill(edit rng: random.Rng, take kit: Kit) -> Hill {
-  legs = List.filled_by(1 + rng.below(5), _ => Leg {
+// `scale` multiplies the lengths and the heights.
+pub fn random_hill(edit rng: random.Rng, take kit: Kit, max_legs: Int = 5, scale: Int = 1) -> Hill {
+  legs = List.filled_by(1 + rng.below(max_legs), _ => Leg {
     back: u8(rng.below(3)),
     kind: rng.below(2),
-    length: between(edit rng, 30, 160),
-    rise: between(edit rng, -25, 30),
+    length: between(edit rng, 30 * scale, 160 * scale),
+    rise: between(edit rng, -25 * scale, 30 * scale),
     tip: rng.below(2),
     is_open: rng.below(4) > 0,
   })

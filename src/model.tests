@@ -3,8 +3,8 @@
 import json
 import random
 import ./answer { answer }
-import ./hills { Hill, Kind, Legs, Model, Pick, Reading }
-import ./hills { highest_rating, random_hill, random_kit, round_kit }
+import ./hills { FewLegs, Hill, Kind, Model, Pick, Reading }
+import ./hills { highest_rating, name, random_hill, random_kit, round_kit }
 import ./tables { Tables }
 
 type Place = nowhere | beside(share: Int) | at(point: Int) | along(point: Int, distance: Int)
@@ -35,37 +35,49 @@ fn Model.reserve(self, gpm: Int, added: Int) -> Int {
 }
 
 // The water at some spot: its pressure while it flows and once it stands, and the least that any
-// pump or hose had to spare on its way there.
-data Water { gpm: Int, flowing: Int, standing: Int, margin: Int }
+// pump or hose had to spare on its way there. `loss` and `peak` are those of the latest hose.
+data Water { gpm: Int, flowing: Int, standing: Int, margin: Int, loss: Int = 0, peak: Int = 0 }
 
 fn Water.run(edit self, kind: Kind, length: Int, rise: Int) {
-  loss = kind.loss(@gpm, length) else {
+  @loss = kind.loss(@gpm, length) else {
     @margin = -1
     return
   }
 
-  @margin = min(@margin, kind.rating - @standing)
-  @flowing -= 434 * rise + loss
+  @peak = @standing - 434 * min(rise, 0)
+  @flowing -= 434 * rise + @loss
   @standing -= 434 * rise
-  @margin = min(@margin, kind.rating - @standing)
+  @margin = min(@margin, kind.rating - @peak)
+}
+
+fn Model.reserve_in_line(self, water: Water, setting: Int) -> Int {
+  @reserve(water.gpm, max(0, setting * 1000 - water.flowing))
 }
 
 fn Water.boost(edit self, spare: Model, setting: Int) {
   if @flowing < spare.intake { @margin = -1 }
-  @margin = min(@margin, spare.reserve(@gpm, max(0, setting * 1000 - @flowing)))
+  @margin = min(@margin, spare.reserve_in_line(self, setting))
   @flowing = max(@flowing, setting * 1000)
   @standing = max(@standing, setting * 1000)
 }
 
-// Follows the water on from a point, and notes the pressure at each open nozzle.
-fn Hill.follow(self, setup: Setup, point: Int, take water: Water, edit nozzles: [Int; 6]) -> Int {
-  if @open_tip(point) is some(tip) {
-    nozzles[point] = water.flowing
-    if water.flowing < tip.needs { return -1 }
-  }
+// The water as it reaches each point, and as it reaches a second pump in the line.
+data Gauges { points: List<Water>, intake: Water }
 
+fn Hill.blank_gauges(self) -> Gauges {
+  dry = Water { gpm: 0, flowing: 0, standing: 0, margin: 0 }
+  Gauges { points: List.filled(@legs.size + 1, dry), intake: dry }
+}
+
+// Follows the water on from a point, and returns the least margin that it meets.
+fn Hill.follow(self, setup: Setup, point: Int, take water: Water, edit gauges: Gauges) -> Int {
+  gauges.points[point] = water
+  if @open_tip(point) is some(tip) and water.flowing < tip.needs { return -1 }
   if water.margin < 0 or (water.gpm > 0 and water.flowing < 0) { return -1 }
-  if setup.place == :at(point) { water.boost(@kit.models[@spare], setup.second) }
+  if setup.place == :at(point) {
+    gauges.intake = water
+    water.boost(@kit.models[@spare], setup.second)
+  }
 
   var margin = water.margin
   for index, leg in @legs {
@@ -74,62 +86,170 @@ fn Hill.follow(self, setup: Setup, point: Int, take water: Water, edit nozzles: 
     kind = @kit.kinds[leg.kind]
     var branch = Water { ..water, gpm: @gpm(next) }
     if setup.place is :along(end, distance) and end == next {
-      rise = leg.rise * distance / leg.length
+      rise = leg.rise_over(distance)
       branch.run(kind, distance, rise)
+      gauges.intake = branch
       branch.boost(@kit.models[@spare], setup.second)
       branch.run(kind, leg.length - distance, leg.rise - rise)
     } else {
       branch.run(kind, leg.length, leg.rise)
     }
 
-    margin = min(margin, @follow(setup, next, branch, edit nozzles))
+    margin = min(margin, @follow(setup, next, branch, edit gauges))
   }
 
   margin
 }
 
-// The least that any pump or hose has to spare, which is negative if the setup isn't safe, and the
-// pressure at each open nozzle.
-fn Hill.trial(self, setup: Setup) -> (Int, [Int; 6]) {
-  (pump, spare) = (@kit.models[@pump], @kit.models[@spare])
+// The least that any pump or hose has to spare, which is negative if the setup isn't safe. The
+// gauges are only complete if it is.
+fn Hill.trial(self, setup: Setup, edit gauges: Gauges) -> Int {
+  pump = @kit.models[@pump]
   gpm = @gpm(0)
   psi = setup.first * 1000
   margin = match setup.place {
-    :beside(share) => min(pump.reserve(gpm - share, psi), spare.reserve(share, psi))
+    :beside(share) => min(pump.reserve(gpm - share, psi), @kit.models[@spare].reserve(share, psi))
     else => pump.reserve(gpm, psi)
   }
 
-  var nozzles = [0; 6]
-  least = @follow(setup, 0, Water { gpm, flowing: psi, standing: psi, margin }, edit nozzles)
-  (least, nozzles)
+  @follow(setup, 0, Water { gpm, flowing: psi, standing: psi, margin }, edit gauges)
+}
+
+fn Hill.is_safe(self, setup: Setup) -> Bool {
+  var gauges = @blank_gauges()
+  @trial(setup, edit gauges) >= 0
 }
 
 fn Hill.lowest_lone_setting(self) -> Int? {
   for first in 0..=highest_rating {
-    if @trial(Setup { place: :nowhere, first, second: 0 }).0 >= 0 { return first }
+    if @is_safe(Setup { place: :nowhere, first, second: 0 }) { return first }
   }
 
   none
 }
 
-fn Hill.widest_margin_of_two(self) -> Int {
-  var places: List<Place> = [:at(0)], widest = -1
+// Every place for a second pump, in the order that settles a tie.
+fn Hill.places(self) -> List<Place> {
+  var places = List<Place>()
   for share in 1..@gpm(0) { places.push(:beside(share)) }
+  places.push(:at(0))
   for index, leg in @legs {
-    places.push(:at(index + 1))
     section = @kit.kinds[leg.kind].section
     for distance in 0..leg.length by section { places.push(:along(index + 1, distance)) }
+    places.push(:at(index + 1))
   }
 
-  for place in places {
+  places
+}
+
+// The first place with the widest margin, and that margin in whole psi.
+fn Hill.best_place(self) -> (Place, Int)? {
+  var best: (Place, Int)? = none, gauges = @blank_gauges()
+  for place in @places() {
     for first in 0..=highest_rating {
       for second in 0..=highest_rating {
-        widest = max(widest, @trial(Setup { place, first, second }).0)
+        margin = down(@trial(Setup { place, first, second }, edit gauges))
+        if margin > (best?.1 else -1) { best = (place, margin) }
       }
     }
   }
 
-  widest
+  best
+}
+
+fn up(psi: Int) -> Int { psi.ceil_div(1000) }
+
+fn down(psi: Int) -> Int { psi.floor_div(1000) }
+
+fn duty(setting: Int, gpm: Int, reserve: Int) -> Text {
+  "set={setting} gpm={gpm} reserve={down(reserve)}"
+}
+
+// The verdict, and the lines about the pumps.
+fn Hill.opening_lines(self, setup: Setup, intake: Water) -> List<Text> {
+  spare = @kit.models[@spare]
+  gpm = if setup.place is :beside(share) { @gpm(0) - share } else { @gpm(0) }
+  reserve = @kit.models[@pump].reserve(gpm, setup.first * 1000)
+  first = "pump p{@pump} {duty(setup.first, gpm, reserve)}"
+  place = match setup.place {
+    :nowhere => return ["APPROVED 1", first]
+    :beside(_) => "beside pump"
+    :at(point) => "at {name(point)}"
+    :along(end, distance) => {
+      height = @height(@start(end)) + @legs[end - 1].rise_over(distance)
+      "between {name(@start(end))} {end} distance={distance} height={height}"
+    }
+  }
+
+  second = match setup.place {
+    :beside(share) => duty(setup.first, share, spare.reserve(share, setup.first * 1000))
+    else => duty(setup.second, intake.gpm, spare.reserve_in_line(intake, setup.second))
+  }
+
+  ["SECOND-PUMP 1", first, "pump2 p{@spare} {second}", "place {place}"]
+}
+
+fn hose_line(from: Str, to: Str, water: Water) -> Text {
+  "hose {from} {to} gpm={water.gpm} friction={up(water.loss)} peak={max(up(water.peak), 0)}"
+}
+
+// The whole reply for a safe setup.
+fn Hill.instructions(self, setup: Setup, gauges: Gauges) -> List<Text> {
+  var hoses = List<Text>(), nozzles = List<Text>(), surpluses = List<(Int, Int)>()
+  for point in 1..=@legs.size {
+    water = gauges.points[point]
+    if setup.place is :along(end, _) and end == point {
+      hoses.push(hose_line(name(@start(point)), "pump2", gauges.intake))
+      hoses.push(hose_line("pump2", name(point), water))
+    } else {
+      hoses.push(hose_line(name(@start(point)), name(point), water))
+    }
+
+    tip = @open_tip(point) else continue
+    surplus = water.flowing - tip.needs
+    nozzles.push("nozzle {point} gpm={tip.gpm} psi={down(water.flowing)} gate={down(surplus)}")
+    surpluses.push((surplus, point))
+  }
+
+  @opening_lines(setup, gauges.intake) + ["weakest {surpluses.sorted()[0].1}"] + hoses + nozzles
+}
+
+// The friction between the pump and a point. None if some flow on the way is past its table.
+fn Hill.loss_to(self, point: Int) -> Int? {
+  if point == 0 { return 0 }
+  leg = @legs[point - 1]
+  own = try @kit.kinds[leg.kind].loss(@gpm(point), leg.length)
+  own + try @loss_to(@start(point))
+}
+
+// The whole reply for a hill that's refused. It's worked out as the hand method does, by adding up
+// what each point needs from the pump.
+fn Hill.refusal(self) -> List<Text> {
+  var needs = 0, lines: List<Text> = ["REFUSED 1"]
+  for point in 1..=@legs.size {
+    loss = @loss_to(point)
+      else return lines + ["hose-flow {name(@start(point))} {point} gpm={@gpm(point)}"]
+    if @gpm(point) == 0 { continue }
+    needs = max(needs, up((@open_tip(point)?.needs else 0) + loss + 434 * @height(point)))
+  }
+
+  match look_up(@kit.models[@pump].capacity, @gpm(0)) {
+    none => lines.push("pump-flow p{@pump} gpm={@gpm(0)}")
+    some(most) if most < needs * 1000 =>
+      lines.push("pump-short p{@pump} gpm={@gpm(0)} needs={needs} gives={down(most)}")
+    some(_) => {}
+  }
+
+  for index, leg in @legs {
+    (start, end) = (@start(index + 1), index + 1)
+    peak = needs * 1000 - 434 * min(@height(start), @height(end))
+    rating = @kit.kinds[leg.kind].rating
+    if peak > rating {
+      lines.push("hose-bursts {name(start)} {end} peak={up(peak)} rated={down(rating)}")
+    }
+  }
+
+  lines
 }
 
 data Reply { lines: List<Text> }
@@ -184,50 +304,71 @@ fn Reply.is_balanced(self) -> Bool {
   net.all((_, gpm) => gpm == 0)
 }
 
-// Returns the kind of reply that it got.
-fn compare_with_model(hill: Hill) -> Text {
-  text =
-    answer(json.decode<Tables>(hill.kit.json()), hill.packet()) else panic("a request gets a reply")
-  reply = Reply { lines: text.lines().map(line => "{line}") }
-  lone_setting = hill.lowest_lone_setting()
+fn Hill.ask(self) -> Reply {
+  tables = json.decode<Tables>(@kit.json())
+  text = answer(tables, @packet()) else panic("a request gets a reply")
+  Reply { lines: text.lines().map(line => "{line}") }
+}
+
+// Checks every figure in a reply. Returns its setup and its margin in whole psi, unless it refuses.
+fn check_figures(hill: Hill, reply: Reply) -> (Setup, Int)? {
+  // Something has to be in the way of one pump, unless the reply approves.
+  refusal = hill.refusal()
+  expect (refusal.size == 1) == (reply.lines[0] == "APPROVED 1")
   if reply.lines[0] == "REFUSED 1" {
-    expect lone_setting is none and hill.widest_margin_of_two() < 0 and reply.lines.size > 1
-    return "refused"
+    expect reply.lines == refusal
+    return none
   }
 
   setup = reply.setup()
-  (margin, nozzles) = hill.trial(setup)
+  var gauges = hill.blank_gauges()
+  margin = hill.trial(setup, edit gauges)
   expect margin >= 0 and reply.is_balanced()
+  expect reply.lines == hill.instructions(setup, gauges)
 
-  var surpluses = List<(Int, Int)>()
-  for point in 1..=hill.legs.size {
-    tip = hill.open_tip(point) else continue
-    surplus = nozzles[point] - tip.needs
-    expect reply.lines.has(
-      "nozzle {point} gpm={tip.gpm} psi={nozzles[point] / 1000} gate={surplus / 1000}"
-    )
-    surpluses.push((surplus, point))
+  // The pump that feeds the nozzles is set no higher than they need.
+  match setup.place {
+    :nowhere | :beside(_) =>
+      expect setup.first == 0 or not hill.is_safe(Setup { ..setup, first: setup.first - 1 })
+    :at(_) | :along(_, _) => expect not hill.is_safe(Setup { ..setup, second: setup.second - 1 })
   }
 
-  expect reply.lines.has("weakest {surpluses.sorted()[0].1}")
+  (setup, down(margin))
+}
+
+// Checks the figures, and that no other setup would be better. Returns the kind of reply: its
+// second pump's place, or its last obstacle.
+fn compare_with_model(hill: Hill) -> Text {
+  reply = hill.ask()
+  lone_setting = hill.lowest_lone_setting()
+  (setup, margin) = check_figures(hill, reply) else {
+    expect lone_setting is none and hill.best_place() is none
+    return reply.lines[reply.lines.size - 1].cut(' ').0
+  }
+
   if setup.place is :nowhere {
     expect lone_setting == setup.first
     return "approved"
   }
 
-  expect reply.lines[0] == "SECOND-PUMP 1" and lone_setting is none
-  expect margin / 1000 == hill.widest_margin_of_two() / 1000
+  (place, widest) = hill.best_place() else panic("the reply's place is among the model's")
+  expect lone_setting is none and margin == widest
+
+  // Several ways of sharing the flow may be as good as each other.
+  expect setup.place == place or (setup.place is :beside(_) and place is :beside(_))
   reply.line("place").words().list()[1]
 }
 
-test "the reply agrees with the model" (pump: Pick, spare: Pick, legs: Legs, seed: u32) {
+test "the reply agrees with the model" (pump: Pick, spare: Pick, legs: FewLegs, seed: u32) {
   var rng = random.new(seed)
   for kit in [round_kit(), random_kit(edit rng)] {
-    _ = compare_with_model(Hill { kit, pump, spare, legs })
+    _ = compare_with_model(Hill { kit, pump, spare, legs: legs.map(leg => leg.leg()) })
   }
 }
 
-const every_kind_of_reply: List<Text> = ["approved", "at", "beside", "between", "refused"]
+const every_kind_of_reply: List<Text> = [
+  "approved", "at", "beside", "between", "hose-bursts", "hose-flow", "pump-flow", "pump-short",
+]
 
 test "it agrees on a thousand hills, which between them get every kind of reply" {
   set_time_limit(120s)
@@ -248,4 +389,33 @@ test "it agrees on a thousand more, each with uneven tables of its own" {
   }
 
   expect kinds.keys().sorted() == every_kind_of_reply
+}
+
+// Such hills have too many setups to try, so this doesn't show that the place is the best.
+fn check_large_hills(count: Int, max_legs: Int, feet: Int, psi: Int, gpm: Int) {
+  var rng = random.new(3), verdicts = Map<Text, Int>()
+  for _ in 0..count {
+    kit = random_kit(edit rng).scaled(feet, psi, gpm)
+    hill = random_hill(edit rng, kit, max_legs, feet)
+    reply = hill.ask()
+    _ = check_figures(hill, reply)
+    verdicts.increment(reply.lines[0])
+  }
+
+  expect verdicts.keys().sorted() == ["APPROVED 1", "REFUSED 1", "SECOND-PUMP 1"]
+}
+
+test "the figures are right on hills of a real size" {
+  set_time_limit(120s)
+  check_large_hills(300, max_legs: 25, feet: 7, psi: 9, gpm: 7)
+}
+
+test "the figures are right on hills with very many branches" {
+  set_time_limit(120s)
+  check_large_hills(40, max_legs: 150, feet: 3, psi: 9, gpm: 61)
+}
+
+test "the figures are right with huge lengths, heights and pressures" {
+  set_time_limit(120s)
+  check_large_hills(100, max_legs: 5, feet: 125, psi: 131, gpm: 2)
 }
