@@ -1,4 +1,5 @@
 // Whole requests and their replies, with the sample tables.
+import json
 import ./samples { sample_tables }
 
 fn reply_to(lines: [Str]) -> List<Text> {
@@ -178,4 +179,23 @@ test "a shut branch above the pump's reach needs no pressure, and shows none" {
   ])
   expect lines[..2] == ["APPROVED 7", "pump mini set=60 gpm=10 reserve=50"]
   expect lines.has("hose ledge summit gpm=0 friction=0 peak=0")
+}
+
+// Each figure is as large as the tables allow.
+const extreme_tables = `
+  {
+    "hoses": { "h": { "rated_psi": 10000, "section_feet": 10000,
+      "friction_per_100_feet": [{ "gpm": 10000, "psi": 10000 }] } },
+    "nozzles": { "n": { "gpm": 10000, "psi": 10000 } },
+    "pumps": { "p": { "min_intake_psi": 10000, "capacity": [{ "gpm": 10000, "psi": 10000 }] } }
+  }
+  `
+
+// The nozzle needs 10,000 psi, friction takes 10,000,000, and the height takes or gives 13,020.
+test "the largest figures get a reply, and don't overflow" {
+  (height, needs, peak) = each((30_000, 10_023_020, 10_023_020), (-30_000, 9_996_980, 10_010_000))
+  packet = "PLAN 7 p\nhose pump a h 100000 {height}\nnozzle a n open"
+  expect answer(json.decode<Tables>(extreme_tables), packet)
+    == "REFUSED 7\npump-short p gpm=10000 needs={needs} gives=10000\n"
+      + "hose-bursts pump a peak={peak} rated=10000\n"
 }

@@ -59,6 +59,23 @@ test "an address that sends too much is ignored, until it slows down" {
   })
 }
 
+test "an address can't get more by changing its port" {
+  with_server(() => {
+    large = level_lay(7, 400).pad_end(50_000)
+    expect ask("port-1", large) != "" and ask("port-2", large) != ""
+    expect ask("port-3", large) == ""
+  })
+}
+
+// 300 of them leave 54,272 bytes of the burst, and about 1,000 more come back meanwhile.
+test "a tiny packet counts as 256 bytes" {
+  (size, is_answered) = each((54_000, true), (57_000, false))
+  with_server(() => {
+    expect tasks.map_index(300, i => ask("port-{i}", "PLAN")).all(reply => reply != "")
+    expect (ask("ann", level_lay(7, 400).pad_end(size)) != "") == is_answered
+  })
+}
+
 test "a pump that isn't in the tables is named" {
   with_server(() => {
     expect ask("ann", "PLAN 7 steam\nhose pump a 1 100 0\nnozzle a tip-10 open")

@@ -16,6 +16,10 @@ test "tables with a figure that can't be right are refused" {
     (`"rated_psi": 200`, `"rated_psi": -200`),
     (`"section_feet": 50`, `"section_feet": 0`),
     (`"min_intake_psi": 10,`, ""),
+    (`"psi": 2.8 `, `"psi": 2.8004 `),
+    (`"gpm": 5, "psi": 30`, `"gpm": 5.5, "psi": 30`),
+    (`"gpm": 5, "psi": 30`, `"gpm": 5, "psi": 0`),
+    (`{ "gpm": 5, "psi": 2.8 }, { "gpm": 10, "psi": 11 }, { "gpm": 15, "psi": 24.8 }`, ""),
   )
   expect json.decode_strict<Tables>(tables_json.replace(right, wrong)) fails json.Error { .. }
 }

@@ -2,6 +2,7 @@
 """Tries the built server over real sockets. PROGRAM is its path, and PORT is a free port."""
 import os
 import pathlib
+import select
 import socket
 import subprocess
 
@@ -13,8 +14,9 @@ def command(tables):
     return [os.environ["PROGRAM"], "--listen", f"127.0.0.1:{PORT}", "--tables", tables]
 
 
-def send(packet):
+def send(packet, address="127.0.0.1"):
     handheld = socket.socket(socket.AF_INET, socket.SOCK_DGRAM)
+    handheld.bind((address, 0))
     handheld.settimeout(30)
     handheld.sendto(packet.encode(), ("127.0.0.1", PORT))
     return handheld
@@ -58,11 +60,24 @@ def check_requests():
         assert reply.startswith("SECOND-PUMP large\n") and reply.count("\nhose ") == 201, reply
 
 
+def is_ignored(packet, address):
+    with send(packet, address) as handheld:
+        return not select.select([handheld], [], [], 1)[0]
+
+
+def check_flood():
+    """An address that has used up its allowance takes nothing from another's."""
+    large = "PLAN 7 mini".ljust(65507)
+    assert any(is_ignored(large, "127.0.0.2") for _ in range(20))
+    assert receive(send(large, "127.0.0.3")).startswith("INVALID 7\n")
+
+
 check_bad_tables()
 with subprocess.Popen(command(SAMPLE_TABLES), stdout=subprocess.PIPE, text=True) as server:
     try:
         assert server.stdout.readline() == f"listening on 127.0.0.1:{PORT}\n"
         check_requests()
+        check_flood()
         server.terminate()
         assert server.wait(timeout=20) == 0
     finally:
