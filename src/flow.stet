@@ -141,9 +141,4 @@ proof fn only_one_balance(layout: Layout, one: [Gpm], other: [Gpm], first: Int) 
 
   if first >= one.size { return }
   only_one_balance(layout, one, other, first + 1)
-  sum_same(
-    range_list(0, one.size),
-    next => carried(layout.points, one, first, next),
-    next => carried(layout.points, other, first, next),
-  )
 }

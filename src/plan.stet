@@ -127,6 +127,7 @@ pub proof fn no_peak_is_passed(plan: Plan, friction: [Psi], psi: [Psi]) {
     }
   }
 
+  // The peaks are taken from the standing pressures, which any friction only lowers.
   prove every at in 0..psi.size { psi[at] <= plan.standing[at] }
 }
 

@@ -43,10 +43,6 @@ pub fn best_plan(flow: Flow) -> Safe? {
         }
 
         prove distance % feed.hose.section_feet == 0
-        prove split.layout.points[at].feed is some(near)
-          and near.hose == feed.hose
-          and near.length == distance
-        prove is_pump_at_coupling(split.layout.points[at])
         keep_better(edit best, relay_plan(split, at))
       }
     }

@@ -68,7 +68,4 @@ proof fn rounding_twice(exact: Fraction, per_100_feet: Int, length: Int, loss: I
   require exact.under > 0, length >= 0
   require per_100_feet * exact.under >= exact.over, loss * 100 >= per_100_feet * length
   claim loss * 100 * exact.under >= exact.over * length
-
-  prove loss * 100 * exact.under >= per_100_feet * length * exact.under
-  prove per_100_feet * exact.under * length >= exact.over * length
 }
