@@ -116,6 +116,37 @@ test "a hill that's too high for one pump gets a second, at the coupling that ev
   ]
 }
 
+// The last 1600 feet fall 357.09 feet and lose 160 psi, so the second pump needs 105.02.
+test "a second pump that's between two whole feet of height leaves no nozzle short" {
+  lines = reply_to(["PLAN 7 mini", "hose pump a 1 2200 -491", "nozzle a fog-20 open"])
+  expect lines[2].starts_with("pump2 mini set=106 ")
+  expect lines[3] == "place between pump a distance=600 height=-133"
+}
+
+// It stands at 517.65 feet, so set to 116 it would put 200.04 psi in a hose rated for 200.
+test "a second pump that's between two whole feet of height bursts no hose" {
+  lines = reply_to([
+    "PLAN 7 portable",
+    "hose pump wye 1 1700 550",
+    "hose wye top 1 200 650",
+    "hose wye gully 0.75 400 324",
+    "nozzle top tip-10 open",
+    "nozzle gully mop-5 shut",
+  ])
+  expect lines[2].starts_with("pump2 portable set=115 ")
+  expect lines[3] == "place between pump wye distance=1600 height=517"
+}
+
+test "a layout isn't refused for a fraction of a foot that isn't there" {
+  lines = reply_to([
+    "PLAN 7 engine mini",
+    "hose pump a 1 999 189",
+    "hose a b 1.5 300 220",
+    "nozzle b tip-30 open",
+  ])
+  expect lines[0] == "SECOND-PUMP 7"
+}
+
 // The high branch needs 206 psi from a lone pump, which would burst the thin hose in the gully.
 test "a second pump on the high branch spares a low one" {
   lines = reply_to([
