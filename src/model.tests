@@ -7,8 +7,8 @@ import ./hills { FewLegs, Hill, Kind, Model, Pick, Reading }
 import ./hills { highest_rating, name, random_hill, random_kit, round_kit }
 import ./tables { Tables }
 
-type Place = nowhere | beside(share: Int) | at(point: Int) | along(point: Int, distance: Int)
-data Setup { place: Place, first: Int, second: Int }
+pub type Place = nowhere | beside(share: Int) | at(point: Int) | along(point: Int, distance: Int)
+pub data Setup { place: Place, first: Int, second: Int }
 
 // Reads a table, and rounds away from the earlier row.
 fn look_up(rows: [Reading], gpm: Int) -> Int? {
@@ -252,13 +252,13 @@ fn Hill.refusal(self) -> List<Text> {
   lines
 }
 
-data Reply { lines: List<Text> }
+pub data Reply { lines: List<Text> }
 
-fn Reply.line(self, start: Str) -> Text {
+pub fn Reply.line(self, start: Str) -> Text {
   @lines.first_where(line => line.starts_with("{start} ")) else panic("a line is missing")
 }
 
-fn field(line: Str, key: Str) -> Int {
+pub fn field(line: Str, key: Str) -> Int {
   for word in line.words() {
     if word.strip_prefix("{key}=")?.to_int() is some(value) { return value }
   }
@@ -270,7 +270,7 @@ fn point_named(word: Str) -> Int {
   if word == "pump" { 0 } else { word.to_int() else panic("no such point") }
 }
 
-fn Reply.setup(self) -> Setup {
+pub fn Reply.setup(self) -> Setup {
   first = field(@line("pump"), "set")
   if @lines[0] == "APPROVED 1" { return Setup { place: :nowhere, first, second: 0 } }
   line = @line("place")
@@ -304,9 +304,9 @@ fn Reply.is_balanced(self) -> Bool {
   net.all((_, gpm) => gpm == 0)
 }
 
-fn Hill.ask(self) -> Reply {
-  tables = json.decode<Tables>(@kit.json())
-  text = answer(tables, @packet()) else panic("a request gets a reply")
+pub fn ask(hill: Hill) -> Reply {
+  tables = json.decode<Tables>(hill.kit.json())
+  text = answer(tables, hill.packet()) else panic("a request gets a reply")
   Reply { lines: text.lines().map(line => "{line}") }
 }
 
@@ -339,7 +339,7 @@ fn check_figures(hill: Hill, reply: Reply) -> (Setup, Int)? {
 // Checks the figures, and that no other setup would be better. Returns the kind of reply: its
 // second pump's place, or its last obstacle.
 fn compare_with_model(hill: Hill) -> Text {
-  reply = hill.ask()
+  reply = ask(hill)
   lone_setting = hill.lowest_lone_setting()
   (setup, margin) = check_figures(hill, reply) else {
     expect lone_setting is none and hill.best_place() is none
@@ -397,7 +397,7 @@ fn check_large_hills(count: Int, max_legs: Int, feet: Int, psi: Int, gpm: Int) {
   for _ in 0..count {
     kit = random_kit(edit rng).scaled(feet, psi, gpm)
     hill = random_hill(edit rng, kit, max_legs, feet)
-    reply = hill.ask()
+    reply = ask(hill)
     _ = check_figures(hill, reply)
     verdicts.increment(reply.lines[0])
   }
