@@ -20,7 +20,7 @@
 - Pressures are worked out in thousandths of a psi. A reply rounds friction, peaks and needs up, and the other pressures down.
 - Pressure mustn't fall below 0 at any point that water has to flow through. A shut branch needs no pressure, but has to hold what reaches it.
 - Being exactly at a rating, a capacity or a nozzle's pressure is allowed. No margin of safety is added to the tables'.
-- A second pump goes where the pump or hose that's nearest its limit has the most whole psi to spare. Of equal places, `beside pump` comes first, and then the earliest along the request's hoses. Couplings are counted from a stretch's start, and their heights are rounded to a foot toward it.
+- A second pump goes where the pump or hose that's nearest its limit has the most whole psi to spare. Of equal places, `beside pump` comes first, and then the earliest along the request's hoses. Couplings are counted from a stretch's start. A reply shows a coupling's height rounded to a foot toward that start, but the pressures are for its exact height.
 - A second pump in the line gets the lowest setting that serves the nozzles beyond it, and two pumps side by side get the lowest that serves them all.
 - A second pump in the line never lowers the pressure that reaches it. A third pump is never proposed.
 - Of equally weak nozzles, the one on the earlier `hose` line is named.

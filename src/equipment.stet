@@ -1,5 +1,5 @@
 // Looks a request's equipment up in the tables, by its exact names.
-import ./layout { Layout, Point, Stretch }
+import ./layout { Layout, Point, Slope, Stretch }
 import ./request { HoseLine, Request, first_pump_name }
 import ./tables { Tables }
 
@@ -12,16 +12,17 @@ spec fn is_listed(tables: Tables, line: HoseLine) -> Bool {
 }
 
 // The point is as the line describes it, and has the tables' own figures for its equipment.
-spec fn is_as_asked(tables: Tables, line: HoseLine, point: Point) -> Bool {
+spec fn is_as_asked(tables: Tables, asked: Request, line: HoseLine, point: Point) -> Bool {
   feed = point.feed else return false
   point.name == line.to
-    and point.height == line.height
     and feed.from == line.from
     and feed.length == line.length
+    and feed.slope.run == line.length
+    and asked.height_of(line.from) + feed.slope.rise == line.height
     and tables.hoses.get(line.kind) == feed.hose.value
     and match line.nozzle {
-      some(asked) if asked.is_open =>
-        point.open_nozzle is some(nozzle) and tables.nozzles.get(asked.model) == nozzle
+      some(listed) if listed.is_open =>
+        point.open_nozzle is some(nozzle) and tables.nozzles.get(listed.model) == nozzle
       else => point.open_nozzle is none
     }
 }
@@ -36,30 +37,33 @@ pub fn equip(tables: Tables, asked: Request) -> Layout {
     tables.pumps.get(asked.pump) == result.pump
       and tables.pumps.get(asked.spare) == result.spare
       and result.points.size == asked.hoses.size + 1
-      and result.points[0] == Point { name: first_pump_name, height: 0 }
-      and every index, line in asked.hoses { is_as_asked(tables, line, result.points[index + 1]) }
+      and result.points[0] == Point { name: first_pump_name }
+      and every index, line in asked.hoses {
+        is_as_asked(tables, asked, line, result.points[index + 1])
+      }
   }
 
   pump = tables.pumps.get(asked.pump) else fail unknown_names(tables, asked)
   spare = tables.pumps.get(asked.spare) else fail unknown_names(tables, asked)
-  var points: List<Point> = [Point { name: first_pump_name, height: 0 }]
+  var points: List<Point> = [Point { name: first_pump_name }]
   for line in asked.hoses {
-    points.push(far_end(tables, line) else fail unknown_names(tables, asked))
+    points.push(far_end(tables, asked, line) else fail unknown_names(tables, asked))
   }
 
   Layout(pump, spare, points)
 }
 
-fn far_end(tables: Tables, line: HoseLine) -> Point? {
+fn far_end(tables: Tables, asked: Request, line: HoseLine) -> Point? {
   claim (result is not none) == is_listed(tables, line)
-  claim if result is some(point) { is_as_asked(tables, line, point) }
+  claim if result is some(point) { is_as_asked(tables, asked, line, point) }
 
   hose = try tables.hoses.get(line.kind)
-  feed = Stretch { from: line.from, hose: Frozen.of(copy hose), length: line.length }
-  var point = Point { name: line.to, height: line.height, feed }
-  if line.nozzle is some(asked) {
-    nozzle = try tables.nozzles.get(asked.model)
-    if asked.is_open { point.open_nozzle = nozzle }
+  slope = Slope { rise: line.height - asked.height_of(line.from), run: line.length }
+  feed = Stretch { from: line.from, hose: Frozen.of(copy hose), length: line.length, slope }
+  var point = Point { name: line.to, feed }
+  if line.nozzle is some(listed) {
+    nozzle = try tables.nozzles.get(listed.model)
+    if listed.is_open { point.open_nozzle = nozzle }
   }
 
   point

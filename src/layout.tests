@@ -1,9 +1,9 @@
 import ./samples { layout_of }
 
-// Each stretch, as "FROM TO LENGTH HEIGHT".
+// Each stretch, as "FROM TO LENGTH RISE/RUN".
 fn Layout.stretches(self) -> List<Text> {
   @points.filter_map(point => point.feed.map(feed => {
-    "{@points[feed.from].name} {point.name} {feed.length} {point.height}"
+    "{@points[feed.from].name} {point.name} {feed.length} {feed.slope.rise}/{feed.slope.run}"
   }))
 }
 
@@ -17,9 +17,9 @@ test "a split puts a point on the slope, and leaves the rest joined as it was" {
     "nozzle b tip-10 open",
   ])
   expect layout.split(1, 300, "x").stretches()
-    == ["pump x 300 120", "x wye 700 400", "wye a 300 300", "pump b 100 0"]
+    == ["pump x 300 400/1000", "x wye 700 400/1000", "wye a 300 -100/300", "pump b 100 0/100"]
   expect layout.split(2, 200, "x").stretches()
-    == ["pump wye 1000 400", "wye x 200 334", "x a 100 300", "pump b 100 0"]
+    == ["pump wye 1000 400/1000", "wye x 200 -100/300", "x a 100 -100/300", "pump b 100 0/100"]
   expect layout.split(3, 0, "x").stretches()
-    == ["pump wye 1000 400", "wye a 300 300", "pump x 0 0", "x b 100 0"]
+    == ["pump wye 1000 400/1000", "wye a 300 -100/300", "pump x 0 0/100", "x b 100 0/100"]
 }

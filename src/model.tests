@@ -3,7 +3,7 @@
 import json
 import random
 import ./answer { answer }
-import ./hills { FewLegs, Hill, Kind, Model, Pick, Reading }
+import ./hills { FewLegs, Hill, Kind, Leg, Model, Pick, Reading }
 import ./hills { highest_rating, name, random_hill, random_kit, round_kit }
 import ./tables { Tables }
 
@@ -38,15 +38,18 @@ fn Model.reserve(self, gpm: Int, added: Int) -> Int {
 // pump or hose had to spare on its way there. `loss` and `peak` are those of the latest hose.
 data Water { gpm: Int, flowing: Int, standing: Int, margin: Int, loss: Int = 0, peak: Int = 0 }
 
-fn Water.run(edit self, kind: Kind, length: Int, rise: Int) {
+// Runs along `length` feet of the leg.
+fn Water.run(edit self, kind: Kind, leg: Leg, length: Int) {
   @loss = kind.loss(@gpm, length) else {
     @margin = -1
     return
   }
 
-  @peak = @standing - 434 * min(rise, 0)
-  @flowing -= 434 * rise + @loss
-  @standing -= 434 * rise
+  // Flowing water is credited with too little of the height, and standing water with too much.
+  gain = -434 * leg.rise * length
+  @peak = @standing + max(gain.ceil_div(leg.length), 0)
+  @flowing += gain.floor_div(leg.length) - @loss
+  @standing += gain.ceil_div(leg.length)
   @margin = min(@margin, kind.rating - @peak)
 }
 
@@ -86,13 +89,12 @@ fn Hill.follow(self, setup: Setup, point: Int, take water: Water, edit gauges: G
     kind = @kit.kinds[leg.kind]
     var branch = Water { ..water, gpm: @gpm(next) }
     if setup.place is :along(end, distance) and end == next {
-      rise = leg.rise_over(distance)
-      branch.run(kind, distance, rise)
+      branch.run(kind, leg, distance)
       gauges.intake = branch
       branch.boost(@kit.models[@spare], setup.second)
-      branch.run(kind, leg.length - distance, leg.rise - rise)
+      branch.run(kind, leg, leg.length - distance)
     } else {
-      branch.run(kind, leg.length, leg.rise)
+      branch.run(kind, leg, leg.length)
     }
 
     margin = min(margin, @follow(setup, next, branch, edit gauges))

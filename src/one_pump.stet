@@ -1,8 +1,8 @@
 // Finds the setting for a pump that works alone.
 import ./flow { Flow }
 import ./plan { Plan, Safe, hoses_hold, need, pumps_cope, serves_nozzles }
-import ./pressure { Pumping, setting_shifts_all }
-import ./units { Psi, Setting, round_up }
+import ./pressure { Pumping, flowing_drops, setting_shifts_all, standing_drops }
+import ./units { Setting, round_up }
 
 // The plan with the lowest setting that serves every open nozzle, whether or not the pump and the
 // hoses can take it.
@@ -83,10 +83,8 @@ proof fn plans_differ_by_setting(one: Plan, other: Plan, at: Int) {
   claim other.standing[at].units == one.standing[at].units + gap
 
   layout = one.flow.layout
-  friction = one.flow.friction
-  none_lost = friction.map(_ => Psi(0))
-  setting_shifts_all(layout, friction, one.pumping, one.flowing, other.pumping, other.flowing, at)
-  setting_shifts_all(
-    layout, none_lost, one.pumping, one.standing, other.pumping, other.standing, at,
-  )
+  flowing = flowing_drops(one.flow)
+  standing = standing_drops(layout)
+  setting_shifts_all(layout, flowing, one.pumping, one.flowing, other.pumping, other.flowing, at)
+  setting_shifts_all(layout, standing, one.pumping, one.standing, other.pumping, other.standing, at)
 }

@@ -1,7 +1,9 @@
 // A layout with its pumps set, and the test of whether that's safe.
 import ./flow { Flow }
 import ./layout { Layout, Stretch }
-import ./pressure { Pumping, Relay, are_pressures, pressures, sent_on }
+import ./pressure {
+  Pumping, Relay, are_pressures, flowing_drops, pressures, sent_on, standing_drops,
+}
 import ./tables { Pump }
 import ./units { Gpm, Psi, Setting, round_down }
 
@@ -11,14 +13,14 @@ pub type Plan {
   pub readonly flowing: List<Psi>,   // at each point, while the open nozzles flow
   pub readonly standing: List<Psi>,  // at each point, once they're all shut
 }
-  claim are_pressures(@flow.layout, @flow.friction, @pumping, @flowing)
-  claim are_pressures(@flow.layout, @flow.friction.map(_ => Psi(0)), @pumping, @standing)
+  claim are_pressures(@flow.layout, flowing_drops(@flow), @pumping, @flowing)
+  claim are_pressures(@flow.layout, standing_drops(@flow.layout), @pumping, @standing)
 
 pub fn Plan.new(take flow: Flow, pumping: Pumping) -> Plan {
   claim result.flow == old flow and result.pumping == pumping
 
-  flowing = pressures(flow.layout, flow.friction, pumping)
-  standing = pressures(flow.layout, flow.friction.map(_ => Psi(0)), pumping)
+  flowing = pressures(flow.layout, flowing_drops(flow), pumping)
+  standing = pressures(flow.layout, standing_drops(flow.layout), pumping)
   Plan { flow, pumping, flowing, standing }
 }
 
@@ -82,10 +84,17 @@ pub fn Safe.of(take plan: Plan) -> Safe? {
   Safe { plan }
 }
 
+// Each stretch takes its lift from the pressure, and any amount of friction.
+spec fn are_possible(layout: Layout, drops: [Psi]) -> Bool {
+  drops.size == layout.points.size and every at, point in layout.points {
+    if point.feed is some(feed) { drops[at] >= feed.least_lift() }
+  }
+}
+
 // Whichever nozzles the crew shuts or opens, and so whatever the friction becomes, no hose bursts.
-pub proof fn no_hose_ever_bursts(safe: Safe, friction: [Psi], psi: [Psi]) {
-  require every loss in friction { loss >= 0 }
-  require are_pressures(safe.plan.flow.layout, friction, safe.plan.pumping, psi)
+pub proof fn no_hose_ever_bursts(safe: Safe, drops: [Psi], psi: [Psi]) {
+  require are_possible(safe.plan.flow.layout, drops)
+  require are_pressures(safe.plan.flow.layout, drops, safe.plan.pumping, psi)
   claim hoses_hold(safe.plan, psi)
 
   // Friction only lowers a pressure, so the worst case for a hose is when nothing flows.
@@ -118,9 +127,9 @@ spec fn highest_in(plan: Plan, psi: [Psi], feed: Stretch, at: Int) -> Psi {
 }
 
 // Whichever nozzles the crew shuts, no hose gets more than the peak that they were told.
-pub proof fn no_peak_is_passed(plan: Plan, friction: [Psi], psi: [Psi]) {
-  require every loss in friction { loss >= 0 }
-  require are_pressures(plan.flow.layout, friction, plan.pumping, psi)
+pub proof fn no_peak_is_passed(plan: Plan, drops: [Psi], psi: [Psi]) {
+  require are_possible(plan.flow.layout, drops)
+  require are_pressures(plan.flow.layout, drops, plan.pumping, psi)
   claim every at, point in plan.flow.layout.points {
     if point.feed is some(feed) {
       highest_in(plan, psi, feed, at) <= highest_in(plan, plan.standing, feed, at)

@@ -1,6 +1,7 @@
 // The pressure at each point of a layout, for given pump settings.
-import ./layout { Layout, Point }
-import ./units { Gpm, Psi, Setting, psi_per_foot }
+import ./flow { Flow }
+import ./layout { Layout, Point, is_lift_rounded_down, is_lift_rounded_up }
+import ./units { Gpm, Psi, Setting }
 
 // A second pump in the line, at the point `at`. It feeds all the stretches that start there.
 pub data Relay { at: Size, setting: Setting }
@@ -30,28 +31,48 @@ pub fn Pumping.leaving(self, at: Size, arriving: Psi) -> Psi {
   }
 }
 
-// `psi` has the pressure that arrives at each point, when each stretch loses its `friction`.
-pub spec fn are_pressures(layout: Layout, friction: [Psi], pumping: Pumping, psi: [Psi]) -> Bool {
-  points = layout.points
-  friction.size == points.size and psi.size == points.size and every at, point in points {
+// What the stretch that feeds each point takes from the pressure, while the open nozzles flow. The
+// nozzles and the pumps are judged by it, so it's rounded up.
+pub fn flowing_drops(flow: Flow) -> List<Psi> {
+  claim every at, point in flow.layout.points {
     if point.feed is some(feed) {
-      rise = point.height - points[feed.from].height
-      psi[at] == sent_on(pumping, feed.from, psi[feed.from]) - friction[at] - psi_per_foot * rise
+      is_lift_rounded_up(feed, result[at].units - flow.friction[at].units)
+    }
+  }
+
+  points = flow.layout.points
+  List.filled_by(points.size, at => flow.friction[at] + (points[at].feed?.most_lift() else 0))
+}
+
+// The same once they're all shut. The hoses are judged by it, so it's rounded down.
+pub fn standing_drops(layout: Layout) -> List<Psi> {
+  claim every at, point in layout.points {
+    if point.feed is some(feed) { is_lift_rounded_down(feed, result[at].units) }
+  }
+
+  layout.points.map(point => point.feed?.least_lift() else 0)
+}
+
+// `psi` has the pressure that arrives at each point, when each stretch takes its drop.
+pub spec fn are_pressures(layout: Layout, drops: [Psi], pumping: Pumping, psi: [Psi]) -> Bool {
+  points = layout.points
+  drops.size == points.size and psi.size == points.size and every at, point in points {
+    if point.feed is some(feed) {
+      psi[at] == sent_on(pumping, feed.from, psi[feed.from]) - drops[at]
     } else {
       psi[at].units == pumping.setting * 1000
     }
   }
 }
 
-pub fn pressures(layout: Layout, friction: [Psi], pumping: Pumping) -> List<Psi> {
-  require friction.size == layout.points.size
-  claim are_pressures(layout, friction, pumping, result)
+pub fn pressures(layout: Layout, drops: [Psi], pumping: Pumping) -> List<Psi> {
+  require drops.size == layout.points.size
+  claim are_pressures(layout, drops, pumping, result)
 
   var psi = List<Psi>()
   for at, point in layout.points {
     if point.feed is some(feed) {
-      rise = point.height - layout.points[feed.from].height
-      psi.push(pumping.leaving(feed.from, psi[feed.from]) - friction[at] - psi_per_foot * rise)
+      psi.push(pumping.leaving(feed.from, psi[feed.from]) - drops[at])
     } else {
       psi.push(Psi(pumping.setting))
     }
@@ -63,20 +84,19 @@ pub fn pressures(layout: Layout, friction: [Psi], pumping: Pumping) -> List<Psi>
 // Turning a lone pump up or down moves the pressure by the same amount everywhere.
 pub proof fn setting_shifts_all(
   layout: Layout,
-  friction: [Psi],
+  drops: [Psi],
   one: Pumping,
   one_psi: [Psi],
   other: Pumping,
   other_psi: [Psi],
   at: Int,
 ) {
-  require are_pressures(layout, friction, one, one_psi),
-    are_pressures(layout, friction, other, other_psi)
+  require are_pressures(layout, drops, one, one_psi), are_pressures(layout, drops, other, other_psi)
   require one.second is none, other.second is none, 0 <= at < layout.points.size
   decreases at
   claim other_psi[at].units - one_psi[at].units == (other.setting - one.setting) * 1000
 
   if layout.points[at].feed is some(feed) {
-    setting_shifts_all(layout, friction, one, one_psi, other, other_psi, feed.from)
+    setting_shifts_all(layout, drops, one, one_psi, other, other_psi, feed.from)
   }
 }

@@ -49,7 +49,7 @@ fn pump_lines(asked: Request, plan: Plan) -> Text {
   var text = "pump {asked.pump} {duty_fields(plan.first_duty())}\n"
   if plan.pumping.second is some(second) and plan.second_duty() is some(duty) {
     text.add("pump2 {asked.spare} {duty_fields(duty)}\n")
-    text.add("place {place(plan.flow.layout, second)}\n")
+    text.add("place {place(asked, plan.flow.layout, second)}\n")
   }
 
   text
@@ -59,7 +59,7 @@ fn duty_fields(duty: Duty) -> Text {
   "set={duty.setting} gpm={duty.gpm} reserve={round_down(duty.safe_reserve())}"
 }
 
-fn place(layout: Layout, second: SecondPump) -> Text {
+fn place(asked: Request, layout: Layout, second: SecondPump) -> Text {
   :relay(relay) = second else return "beside pump"
   points = layout.points
   point = points[relay.at]
@@ -67,7 +67,8 @@ fn place(layout: Layout, second: SecondPump) -> Text {
   // A point with this name splits a stretch, whose far end is the next point.
   if point.name == second_pump_name and point.feed is some(feed) {
     ends = "{points[feed.from].name} {points[relay.at + 1].name}"
-    "between {ends} distance={feed.length} height={point.height}"
+    height = asked.height_along(asked.hoses[relay.at - 1], feed.length)
+    "between {ends} distance={feed.length} height={height}"
   } else {
     "at {point.name}"
   }

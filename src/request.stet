@@ -3,7 +3,7 @@
 //     PLAN ID PUMP [SPARE]
 //     hose FROM TO KIND LENGTH HEIGHT
 //     nozzle POINT MODEL open|shut
-import ./units { Height, Length, max_height, max_total_length }
+import ./units { Height, Length, Run, max_height, max_total_length }
 
 const max_packet_size = 8192
 const max_id_size = 64
@@ -20,7 +20,7 @@ pub data HoseLine {
   from: Size,
   to: Text,
   kind: Text,
-  length: Length,
+  length: Run,
   height: Height,
   nozzle: NozzleLine? = none,
 }
@@ -39,6 +39,31 @@ pub type Request {
       and hose.to != second_pump_name
       and every earlier in 0..index { @hoses[earlier].to != hose.to }
   }
+
+pub fn Request.height_of(self, point: Size) -> Height {
+  if point == 0 { 0 } else { @hoses[point - 1].height }
+}
+
+// The height partway along a stretch, rounded to a foot toward its start. It's only for telling a
+// crew where to go, since it's too coarse for working out pressures.
+pub fn Request.height_along(self, line: HoseLine, distance: Length) -> Height {
+  require distance < line.length
+  spec start = @height_of(line.from)
+  claim is_on_slope(result - start, distance, line.height - start, line.length)
+
+  from = @height_of(line.from)
+  from + (line.height - from) * distance / line.length
+}
+
+// On a slope that gains `rise` over `length`, the ground gains `part` over `distance`, or less than
+// a foot more. The same goes for what a downhill slope loses.
+spec fn is_on_slope(part: Int, distance: Int, rise: Int, length: Int) -> Bool {
+  if rise >= 0 {
+    part * length <= rise * distance < (part + 1) * length
+  } else {
+    (part - 1) * length < rise * distance <= part * length
+  }
+}
 
 pub data Invalid { reason: Text }
 
@@ -104,7 +129,7 @@ fn Request.add_line(edit self, line: Str) {
   }
 }
 
-fn parse_length(word: Str) -> Length {
+fn parse_length(word: Str) -> Run {
   if word.to_int() is some(feet) and 1 <= feet <= max_total_length { return feet }
   fail Invalid { reason: "a length is 1 to {max_total_length} whole feet" }
 }
@@ -128,8 +153,7 @@ fn Request.add_hose(edit self, start: Str, to: Str, kind: Str, length_word: Str,
 
   length = parse_length(length_word)
   height = parse_height(height_word)
-  start_height = if from == 0 { 0 } else { @hoses[from - 1].height }
-  rise = (height - start_height).abs()
+  rise = (height - @height_of(from)).abs()
   if rise > length {
     fail Invalid { reason: "{length} feet of hose can't span {rise} feet of height" }
   }

@@ -9,6 +9,7 @@ pub const max_total_length = 100_000
 pub const max_height = 30_000
 
 pub type Length = Feet where 0 <= it <= max_total_length
+pub type Run = Feet where 1 <= it <= max_total_length         // a length that can't be 0
 pub type Height = Feet where -max_height <= it <= max_height  // above the first pump
 
 // What a pump's gauge is set to, in whole psi.
