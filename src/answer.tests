@@ -230,3 +230,9 @@ test "the largest figures get a reply, and don't overflow" {
     == "REFUSED 7\npump-short p gpm=10000 needs={needs} gives=10000\n"
       + "hose-bursts pump a peak={peak} rated=10000\n"
 }
+
+test "a request is answered after a blank line, or the byte order mark that an editor adds" {
+  start = each("\n", "\r\n", "\u{feff}")
+  lines = reply_to(["{start}PLAN 7 mini", "hose pump a 1 400 0", "nozzle a tip-10 open"])
+  expect lines[..2] == ["APPROVED 7", "pump mini set=60 gpm=10 reserve=50"]
+}
