@@ -236,3 +236,48 @@ test "a request is answered after a blank line, or the byte order mark that an e
   lines = reply_to(["{start}PLAN 7 mini", "hose pump a 1 400 0", "nozzle a tip-10 open"])
   expect lines[..2] == ["APPROVED 7", "pump mini set=60 gpm=10 reserve=50"]
 }
+
+table Blank | text: Str {
+  space     | " "
+  tab       | "\t"
+  line_feed | "\n"
+  cr_lf     | "\r\n"
+}
+
+// A request for each verdict, one that lacks even an id, and two packets that aren't requests.
+const packets: List<Text> = [
+  "PLAN 7 mini\nhose pump a 1 400 0\nnozzle a tip-10 open",
+  "PLAN 7 mini portable\nhose pump a 1 900 0\nnozzle a fog-20 open",
+  "PLAN 7 mini\nhose pump a 1 100 0\nnozzle a fog-60 open",
+  "PLAN 7 steam\nhose pump a 1 400 0\nnozzle a tip-10 open",
+  "PLAN 7 mini\nhose pump a 1 400 0",
+  "PLAN 7 mini\nvalve",
+  "PLAN\nhose pump a 1 400 0",
+  "UNKNOWN PLAN\nPLAN 7 mini",
+  "",
+]
+
+test "what can't be seen around a line changes only a complaint's line number" (
+  blanks: List<Blank>,
+  place: u8,
+  has_mark: Bool,
+) {
+  packet = each(packets)
+  padding = blanks.map(blank => blank.text).join("")
+  var lines = packet.split('\n').map(line => "{line}") + [""]
+  at = place % lines.size
+  lines[at] = padding + lines[at]
+  padded = (if has_mark { "\u{feff}" } else { "" }) + lines.join("\n")
+
+  tables = sample_tables()
+  plain = answer(tables, packet)
+  expect (plain is not none) == packet.starts_with("PLAN")
+  var expected = plain
+  for number in at + 1..lines.size {
+    if plain is some(text) and text.contains("line {number}:") {
+      expected = text.replace("line {number}:", "line {number + padding.count("\n")}:")
+    }
+  }
+
+  expect answer(tables, padded) == expected
+}
