@@ -8,6 +8,7 @@ import ./units { Height, Length, Run, max_height, max_total_length }
 const max_packet_size = 8192
 const max_id_size = 64
 const max_stretches = 200
+const byte_order_mark = "\u{feff}"
 
 pub const first_pump_name = "pump"
 pub const second_pump_name = "pump2"
@@ -67,10 +68,15 @@ spec fn is_on_slope(part: Int, distance: Int, rise: Int, length: Int) -> Bool {
 
 pub data Invalid { reason: Text }
 
+fn Invalid.on_line(self, index: Size) -> Invalid {
+  Invalid { reason: "line {index + 1}: {@reason}" }
+}
+
 // Returns the id that the reply repeats, or none if the packet isn't a request at all. A missing or
 // overlong id is "?".
 pub fn reply_id(packet: [u8]) -> Text? {
-  (first_line, _) = packet.cut('\n')
+  content = packet.strip_prefix(byte_order_mark) else packet
+  (first_line, _) = content.trim_start().cut('\n')
   if try first_line.words().first() != "PLAN" { return none }
   match first_line.words().get(1) {
     some(id) if id.size <= max_id_size => id.utf8_lossy()
@@ -93,10 +99,12 @@ pub fn parse(packet: [u8]) -> Request {
   }
 
   text = packet.utf8() else fail Invalid { reason: "the packet isn't UTF-8" }
-  (header, body) = text.cut('\n')
-  var request = parse_header(header)
-  for index, line in (body else "").lines() {
-    request.add_line(line) catch e { fail Invalid { reason: "line {index + 2}: {e.reason}" } }
+  lines = text.lines()  // This drops a byte order mark.
+  header = lines.find_where(line => not line.trim().is_empty())
+    else fail Invalid { reason: "the packet is blank" }
+  var request = parse_header(lines[header]) catch e { fail e.on_line(header) }
+  for index in header + 1..lines.size {
+    request.add_line(lines[index]) catch e { fail e.on_line(index) }
   }
 
   request.check_whole()
@@ -107,11 +115,11 @@ fn parse_header(line: Str) -> Request {
   (id, pump, spare) = match line.words().list() {
     ["PLAN", word, model] => (word, model, model)
     ["PLAN", word, model, other] => (word, model, other)
-    else => fail Invalid { reason: "line 1: expected PLAN ID PUMP [SPARE]" }
+    else => fail Invalid { reason: "expected PLAN ID PUMP [SPARE]" }
   }
 
   if id.size > max_id_size {
-    fail Invalid { reason: "line 1: the id is over {max_id_size} bytes" }
+    fail Invalid { reason: "the id is over {max_id_size} bytes" }
   }
 
   Request { pump, spare }
