@@ -4,6 +4,11 @@
 - **Which tables?** SPEC.md speaks of the agency's tables, but gives none. The server reads them from a file at its start, and has no built-in ones. sample-tables.json has made-up equipment, and isn't for use on a fire.
 - **Do crews gate each nozzle down to its rated pressure?** The server takes it that they do, as the hand method does, so an open nozzle draws exactly its rated flow. A low nozzle that's left wide open would draw more, and could starve a high one.
 - **Must a hose also hold when the nozzles are shut?** The server takes it that it must, which is the safer reading. It assumes that a governor or a relief valve then keeps each pump at its setting.
+- **Must a hose also hold the water that stands above it?** The server counts only the pressure that running pumps put there. It takes a shut branch above their reach to be drained. If one is still full to 600 feet, a hose at the bottom gets 260 psi, though the reply may approve a 200 psi hose there with `peak=34`. Likewise, if the second pump in README.md's example stops and has no check valve, the lowest hose gets 326 psi, and is rated for 300. Counting that water would refuse most tall lays, unless a request could say where its check valves are.
+- **May a second pump go at a point that only marks a ridge or a gully?** The server takes every point to be a coupling, and counts the others from it. So if a ridge is 1,550 feet along a line of 100-foot hoses, it may say `place at ridge`, where there's no coupling, and the settings don't hold for the nearest one. A request could mark such points instead.
+- **Can a radio or a handheld cut a packet short?** The server takes it that they can't. A request that loses a whole branch from its end is still a good one, and is approved at too low a setting. A closing `END` line would show that, but every handheld would have to send it.
+- **Should the spare be tried in place of the first pump?** It isn't. So a weak first pump can get REFUSED or SECOND-PUMP where the spare alone would do.
+- **Can the network's users be trusted not to flood it?** Requests are worked out in turn, and the only limit is on each address. On four cores, a small request waited 0.6 s behind one address's burst of the largest layouts, and 26 s behind fifty's. Easy layouts could be answered ahead of the searches instead.
 - **Which units?** Feet, psi and US gallons a minute (gpm).
 
 ## Rules that must always hold
@@ -22,7 +27,7 @@
 - Being exactly at a rating, a capacity or a nozzle's pressure is allowed. No margin of safety is added to the tables'.
 - A second pump goes where the pump or hose that's nearest its limit has the most whole psi to spare. Of equal places, `beside pump` comes first, and then the earliest along the request's hoses. Couplings are counted from a stretch's start. A reply shows a coupling's height rounded to a foot toward that start, but the pressures are for its exact height.
 - A second pump in the line gets the lowest setting that serves the nozzles beyond it, and two pumps side by side get the lowest that serves them all.
-- A second pump in the line never lowers the pressure that reaches it. A third pump is never proposed.
+- A second pump in the line never lowers the pressure that reaches it. It never goes straight behind a nozzle, and a third pump is never proposed.
 - Of equally weak nozzles, the one on the earlier `hose` line is named.
 - Names have to match the tables exactly, so `1.50` isn't `1.5`. An unknown spare or shut nozzle is reported even if it wouldn't be used.
 - A request is INVALID if no nozzle is open, if a hose spans more height than its length, if a hose leaves a nozzle, or if it names a point twice or calls one `pump` or `pump2`.
