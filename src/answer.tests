@@ -212,6 +212,66 @@ test "a shut branch above the pump's reach needs no pressure, and shows none" {
   expect lines.has("hose ledge summit gpm=0 friction=0 peak=0")
 }
 
+// A line that's shut but still full goes up to a ridge, and a thin hose is worked at the bottom.
+fn camp_below_ridge(id: Int, height: Int) -> List<Text> {
+  reply_to([
+    "PLAN {id} portable",
+    "hose pump wye 1.5 100 0",
+    "hose wye ridge 1.5 2000 {height}",
+    "hose wye camp 0.75 50 0",
+    "nozzle ridge tip-10 shut",
+    "nozzle camp mop-5 open",
+  ])
+}
+
+test "a hose that the water in a shut branch would burst is refused" {
+  expect camp_below_ridge(1, 600) == ["REFUSED 1", "hose-bursts wye camp peak=261 rated=200"]
+}
+
+// 460 feet of water weigh 199.64 psi, and 461 weigh 200.074.
+test "the water above a hose counts in its peak, and doesn't help to serve a nozzle" {
+  expect camp_below_ridge(2, 460) == [
+    "APPROVED 2",
+    "pump portable set=32 gpm=5 reserve=315",
+    "weakest camp",
+    "hose pump wye gpm=5 friction=1 peak=200",
+    "hose wye ridge gpm=0 friction=0 peak=200",
+    "hose wye camp gpm=5 friction=2 peak=200",
+    "nozzle camp gpm=5 psi=30 gate=0",
+  ]
+  expect camp_below_ridge(2, 461) == ["REFUSED 2", "hose-bursts wye camp peak=201 rated=200"]
+}
+
+// One pump could serve both nozzles at 145 psi, but the ridge's water would burst the camp's hose.
+test "a second pump is proposed when its check valve saves a hose" {
+  expect reply_to([
+    "PLAN 4 portable",
+    "hose pump wye 1.5 100 0",
+    "hose wye camp 0.75 50 0",
+    "hose wye bench 1.5 1000 200",
+    "hose bench ridge 1.5 1500 600",
+    "hose bench flank 1 100 200",
+    "nozzle camp mop-5 open",
+    "nozzle ridge tip-10 shut",
+    "nozzle flank tip-10 open",
+  ])
+    == [
+      "SECOND-PUMP 4",
+      "pump portable set=94 gpm=15 reserve=228",
+      "pump2 portable set=71 gpm=10 reserve=284",
+      "place between wye bench distance=800 height=160",
+      "weakest flank",
+      "hose pump wye gpm=15 friction=1 peak=94",
+      "hose wye camp gpm=5 friction=2 peak=94",
+      "hose wye pump2 gpm=10 friction=4 peak=94",
+      "hose pump2 bench gpm=10 friction=1 peak=191",
+      "hose bench ridge gpm=0 friction=0 peak=174",
+      "hose bench flank gpm=10 friction=3 peak=174",
+      "nozzle camp gpm=5 psi=91 gate=61",
+      "nozzle flank gpm=10 psi=50 gate=0",
+    ]
+}
+
 // Each figure is as large as the tables allow.
 const extreme_tables = `
   {
