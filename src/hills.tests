@@ -155,6 +155,16 @@ pub fn random_hill(edit rng: random.Rng, take kit: Kit, max_legs: Int = 5, scale
   Hill { kit, pump: rng.below(2), spare: rng.below(2), legs }
 }
 
+// The same hill with its shut branches climbing steeply, often past where the pumps lift the water.
+pub fn Hill.with_high_branches(self) -> Hill {
+  var hill = copy self
+  for index, leg in @legs {
+    if @gpm(index + 1) == 0 { hill.legs[index].rise = min(leg.rise.abs() * 4, leg.length) }
+  }
+
+  hill
+}
+
 pub fn Hill.start(self, point: Int) -> Int { point - 1 - @legs[point - 1].back % point }
 
 fn Hill.is_end(self, point: Int) -> Bool {

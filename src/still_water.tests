@@ -1,0 +1,124 @@
+// Fills the hoses that a reply lists, shuts every nozzle, stops any of the pumps, and lets the
+// water find its level. It isn't told which point bears on which hose, and it rounds nothing.
+import random
+import ./hills { Hill, name, random_hill, random_kit, round_kit }
+import ./model { Reply, ask, field }
+
+// `low` and `high` are its ends' heights, as the psi that so many feet of water weigh.
+data FullHose { from: Text, to: Text, low: F64, high: F64, rating: F64, shown_peak: F64 }
+
+// `level` is how high it could lift the water, in the same measure.
+data RunningPump { point: Text, level: F64 }
+
+fn weight_of(feet: Int) -> F64 { 0.434 * F64(feet) }
+
+// The height of each point that the reply names.
+fn heights(hill: Hill, reply: Reply) -> Map<Text, F64> {
+  var by_name = Map<Text, F64>()
+  for point in 0..=hill.legs.size { by_name[name(point)] = weight_of(hill.height(point)) }
+  if reply.setup().place is :along(end, distance) {
+    leg = hill.legs[end - 1]
+    by_name["pump2"] = weight_of(hill.height(hill.start(end)))
+      + weight_of(leg.rise) * F64(distance) / F64(leg.length)
+  }
+
+  by_name
+}
+
+fn full_hoses(hill: Hill, reply: Reply) -> List<FullHose> {
+  height = heights(hill, reply)
+  var hoses = List<FullHose>()
+  for index, leg in hill.legs {
+    (start, end) = (name(hill.start(index + 1)), name(index + 1))
+    var stops: List<Text> = [start, end]
+    if reply.setup().place is :along(point, _) and point == index + 1 { stops.insert(1, "pump2") }
+    for at in 1..stops.size {
+      (from, to) = (stops[at - 1], stops[at])
+      hoses.push(FullHose {
+        from,
+        to,
+        low: min(height[from], height[to]),
+        high: max(height[from], height[to]),
+        rating: F64(hill.kit.kinds[leg.kind].rating) / 1000.0,
+        shown_peak: F64(field(reply.line("hose {from} {to}"), "peak")),
+      })
+    }
+  }
+
+  hoses
+}
+
+// Water passes between any hoses that meet, but never back through the valve.
+fn can_pass(one: FullHose, other: FullHose, valve: Text?) -> Bool {
+  one.to == other.from or one.from == other.from or (one.from == other.to and valve != one.from)
+}
+
+// The pressure at the bottom of each hose, once nothing moves.
+fn settle(hoses: [FullHose], pumps: [RunningPump], valve: Text?) -> List<F64> {
+  var levels = hoses.map(hose => hose.high)
+  for at, hose in hoses {
+    for pump in pumps {
+      if pump.point == hose.from { levels[at] = max(levels[at], pump.level) }
+    }
+  }
+
+  var is_settled = false
+  while not is_settled {
+    is_settled = true
+    for from, one in hoses {
+      for to, other in hoses {
+        if levels[from] > levels[to] and can_pass(one, other, valve) {
+          levels[to] = levels[from]
+          is_settled = false
+        }
+      }
+    }
+  }
+
+  List.filled_by(hoses.size, at => levels[at] - hoses[at].low)
+}
+
+// Returns true if some hose bears more with every pump stopped than the first pump is set to.
+fn check_still_water(hill: Hill) -> Bool {
+  reply = ask(hill)
+  if reply.lines[0] == "REFUSED 1" { return false }
+  setup = reply.setup()
+  valve: Text? = match setup.place {
+    :nowhere | :beside(_) => none
+    :at(point) => name(point)
+    :along(_, _) => "pump2"
+  }
+
+  var pumps: List<RunningPump> = [RunningPump { point: "pump", level: F64(setup.first) }]
+  if valve is some(point) {
+    pumps.push(RunningPump { point, level: heights(hill, reply)[point] + F64(setup.second) })
+  }
+
+  hoses = full_hoses(hill, reply)
+  outcomes = [pumps[..0], pumps[..1], pumps[1..], pumps[..]].map(on => settle(hoses, on, valve))
+  for at, hose in hoses {
+    var peak = 0.0
+    for outcome in outcomes { peak = max(peak, outcome[at]) }
+
+    // 1e-9 is for the floats' own error. The server may round up by 0.002, and then to a whole psi.
+    expect peak <= hose.rating + 1e-9
+    expect peak - 1e-9 <= hose.shown_peak < peak + 1.002
+  }
+
+  outcomes[0].any(psi => psi > F64(setup.first))
+}
+
+test "whichever pumps stop, every hose holds, and the most that it bears is its peak" {
+  set_time_limit(120s)
+  (feet, pressure) = each((1, 1), (7, 9))
+  var rng = random.new(5), weighed_down = 0
+  for index in 0..2500 {
+    kit = if index % 2 == 0 { round_kit() } else { random_kit(edit rng) }
+    hill = random_hill(edit rng, kit.scaled(feet, pressure, gpm: 1), max_legs: 7, scale: feet)
+    for variant in [hill, hill.with_high_branches()] {
+      if check_still_water(variant) { weighed_down += 1 }
+    }
+  }
+
+  expect weighed_down >= 100
+}
