@@ -4,7 +4,6 @@
 - **Which tables?** SPEC.md speaks of the agency's tables, but gives none. The server reads them from a file at its start, and has no built-in ones. sample-tables.json has made-up equipment, and isn't for use on a fire.
 - **Do crews gate each nozzle down to its rated pressure?** The server takes it that they do, as the hand method does, so an open nozzle draws exactly its rated flow. A low nozzle that's left wide open would draw more, and could starve a high one.
 - **Must a hose also hold when the nozzles are shut?** The server takes it that it must, which is the safer reading. It assumes that a governor or a relief valve then keeps each pump at its setting.
-- **Must a hose also hold the water that stands above it?** The server counts only the pressure that running pumps put there. It takes a shut branch above their reach to be drained. If one is still full to 600 feet, a hose at the bottom gets 260 psi, though the reply may approve a 200 psi hose there with `peak=34`. Likewise, if the second pump in README.md's example stops and has no check valve, the lowest hose gets 326 psi, and is rated for 300. Counting that water would refuse most tall lays, unless a request could say where its check valves are.
 - **May a second pump go at a point that only marks a ridge or a gully?** The server takes every point to be a coupling, and counts the others from it. So if a ridge is 1,550 feet along a line of 100-foot hoses, it may say `place at ridge`, where there's no coupling, and the settings don't hold for the nearest one. A request could mark such points instead.
 - **Can a radio or a handheld cut a packet short?** The server takes it that they can't. A request that loses a whole branch from its end is still a good one, and is approved at too low a setting. A closing `END` line would show that, but every handheld would have to send it.
 - **Should the spare be tried in place of the first pump?** It isn't. So a weak first pump can get REFUSED or SECOND-PUMP where the spare alone would do.
@@ -13,7 +12,7 @@
 
 ## Rules that must always hold
 1. The flow into every junction equals the flow out, in the whole gpm that the reply shows.
-2. No layout is approved or proposed in which a hose exceeds its rating, even after the crew shuts nozzles.
+2. No layout is approved or proposed in which a hose would exceed its rating, whichever nozzles are shut and whichever pumps stop.
 3. No layout is approved or proposed in which an open nozzle gets less than its rated pressure.
 4. No pump is asked for more than its table says it can give.
 5. Equipment that's missing from the tables is named, and never guessed at.
@@ -24,10 +23,11 @@
 - Between two rows, a table is read along a straight line. A flow below the first row reads as that row, but a hose with no flow has no friction. Nothing is read past the last row.
 - Pressures are worked out in thousandths of a psi. A reply rounds friction, peaks and needs up, and the other pressures down.
 - Pressure mustn't fall below 0 at any point that water has to flow through. A shut branch needs no pressure, but has to hold what reaches it.
+- The water above a hose weighs 0.434 psi for each foot down to the hose's lower end. That weight doesn't add to the pumps' pressure, and never helps to serve a nozzle or to feed a pump.
 - Being exactly at a rating, a capacity or a nozzle's pressure is allowed. No margin of safety is added to the tables'.
 - A second pump goes where the pump or hose that's nearest its limit has the most whole psi to spare. Of equal places, `beside pump` comes first, and then the earliest along the request's hoses. Couplings are counted from a stretch's start. A reply shows a coupling's height rounded to a foot toward that start, but the pressures are for its exact height.
-- A second pump in the line gets the lowest setting that serves the nozzles beyond it, and two pumps side by side get the lowest that serves them all.
-- A second pump in the line never lowers the pressure that reaches it. It never goes straight behind a nozzle, and a third pump is never proposed.
+- A second pump in the line is set to what the nozzles beyond it need at its outlet, rounded up, even if more than that reaches it. Where the first pump can serve those nozzles unaided, the setting is rounded down instead if that leaves more to spare. Two pumps side by side get the lowest setting that serves every nozzle.
+- A second pump in the line never lowers the pressure that reaches it. It goes only where water flows, and never straight behind a nozzle. A third pump is never proposed.
 - Of equally weak nozzles, the one on the earlier `hose` line is named.
 - Names have to match the tables exactly, so `1.50` isn't `1.5`. An unknown spare or shut nozzle is reported even if it wouldn't be used.
 - A request is INVALID if no nozzle is open, if a hose spans more height than its length, if a hose leaves a nozzle, or if it names a point twice or calls one `pump` or `pump2`.

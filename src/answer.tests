@@ -199,8 +199,24 @@ test "a flow that's too much for one pump is shared with a second beside it" {
   ]
 }
 
-test "a shut branch above the pump's reach needs no pressure, and shows none" {
+// The summit's 600 feet of water weigh 260.4 psi at the pump, and 43.4 at the ledge.
+test "a shut branch above the pump's reach needs no pressure, and bears only its own water" {
   lines = reply_to([
+    "PLAN 7 mini",
+    "hose pump a 1 400 0",
+    "hose pump ledge 1 1000 500",
+    "hose ledge summit 1 1000 600",
+    "nozzle a tip-10 open",
+    "nozzle summit tip-10 shut",
+  ])
+  expect lines[..2] == ["APPROVED 7", "pump mini set=60 gpm=10 reserve=50"]
+  expect lines.has("hose pump ledge gpm=0 friction=0 peak=261")
+  expect lines.has("hose ledge summit gpm=0 friction=0 peak=44")
+}
+
+// A valve at the foot of the shut branch wouldn't save that branch's own hose.
+test "a shut branch that its own water would burst is refused" {
+  expect reply_to([
     "PLAN 7 mini",
     "hose pump a 1 400 0",
     "hose pump ledge 1 1000 500",
@@ -208,8 +224,11 @@ test "a shut branch above the pump's reach needs no pressure, and shows none" {
     "nozzle a tip-10 open",
     "nozzle summit tip-10 shut",
   ])
-  expect lines[..2] == ["APPROVED 7", "pump mini set=60 gpm=10 reserve=50"]
-  expect lines.has("hose ledge summit gpm=0 friction=0 peak=0")
+    == [
+      "REFUSED 7",
+      "hose-bursts pump a peak=391 rated=300",
+      "hose-bursts pump ledge peak=391 rated=300",
+    ]
 }
 
 // A line that's shut but still full goes up to a ridge, and a thin hose is worked at the bottom.
@@ -270,6 +289,43 @@ test "a second pump is proposed when its check valve saves a hose" {
       "nozzle camp gpm=5 psi=91 gate=61",
       "nozzle flank gpm=10 psi=50 gate=0",
     ]
+}
+
+// The flank needs 73.172 psi at the wye, and gets 73.224. Set to 74, the second pump would put
+// 200.294 psi in the gully's hose.
+test "a second pump that's only there for its valve isn't turned up until it bursts a hose" {
+  lines = reply_to([
+    "PLAN 7 portable",
+    "hose pump wye 1.5 10 4",
+    "hose wye camp 0.75 300 -288",
+    "hose wye bench 1.5 10 4",
+    "hose bench ridge 1.5 200 173",
+    "hose bench gully 0.75 300 -287",
+    "hose bench flank 1 100 102",
+    "nozzle camp mop-5 shut",
+    "nozzle ridge tip-10 shut",
+    "nozzle gully mop-5 shut",
+    "nozzle flank mop-5 open",
+  ])
+  expect lines[..4] == [
+    "SECOND-PUMP 7",
+    "pump portable set=75 gpm=5 reserve=272",
+    "pump2 portable set=73 gpm=5 reserve=347",
+    "place between wye bench distance=0 height=4",
+  ]
+}
+
+// The ridge is 500 feet above the nozzle, which weighs exactly 217 psi.
+test "a second pump between two whole feet of height adds nothing to the weight that passes it" {
+  lines = reply_to([
+    "PLAN 7 portable",
+    "hose pump ridge 1.5 1100 499",
+    "hose pump a 1 2400 -1",
+    "nozzle ridge tip-10 shut",
+    "nozzle a fog-20 open",
+  ])
+  expect lines.has("place between pump a distance=1300 height=0")
+  expect lines.has("hose pump2 a gpm=20 friction=110 peak=217")
 }
 
 // Each figure is as large as the tables allow.

@@ -1,7 +1,8 @@
 // Looks a request's equipment up in the tables, by its exact names.
-import ./layout { Layout, Point, Slope, Stretch }
+import ./layout { Elevation, Layout, Point, Slope, Stretch }
 import ./request { HoseLine, Request, first_pump_name }
 import ./tables { Tables }
+import ./units { psi_per_foot }
 
 // The names that the tables lack, in the order of the request.
 pub data Unknown { pumps: Set<Text>, hoses: Set<Text>, nozzles: Set<Text> }
@@ -15,6 +16,8 @@ spec fn is_listed(tables: Tables, line: HoseLine) -> Bool {
 spec fn is_as_asked(tables: Tables, asked: Request, line: HoseLine, point: Point) -> Bool {
   feed = point.feed else return false
   point.name == line.to
+    and point.elevation.least.units == 434 * line.height
+    and point.elevation.most.units == 434 * line.height
     and feed.from == line.from
     and feed.length == line.length
     and feed.slope.run == line.length
@@ -60,7 +63,8 @@ fn far_end(tables: Tables, asked: Request, line: HoseLine) -> Point? {
   hose = try tables.hoses.get(line.kind)
   slope = Slope { rise: line.height - asked.height_of(line.from), run: line.length }
   feed = Stretch { from: line.from, hose: Frozen.of(copy hose), length: line.length, slope }
-  var point = Point { name: line.to, feed }
+  lift = psi_per_foot * line.height
+  var point = Point { name: line.to, elevation: Elevation { least: lift, most: lift }, feed }
   if line.nozzle is some(listed) {
     nozzle = try tables.nozzles.get(listed.model)
     if listed.is_open { point.open_nozzle = nozzle }

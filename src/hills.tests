@@ -165,6 +165,29 @@ pub fn Hill.with_high_branches(self) -> Hill {
   hill
 }
 
+// Two lines leave the pump. One goes down to a camp, and the other forks, with one branch shut on a
+// ridge. So a second pump's valve can come between the ridge and the camp.
+pub fn random_camp_below_ridge(edit rng: random.Rng, take kit: Kit) -> Hill {
+  var legs = List<Leg>()
+  for (back, low, high, is_open) in [
+    (0, -25, 0, true),
+    (1, 0, 25, true),
+    (0, 30, 60, false),
+    (1, -25, 10, true),
+  ] {
+    legs.push(Leg {
+      back: u8(back),
+      kind: rng.below(2),
+      length: between(edit rng, 60, 160),
+      rise: between(edit rng, low, high),
+      tip: rng.below(2),
+      is_open,
+    })
+  }
+
+  Hill { kit, pump: rng.below(2), spare: rng.below(2), legs }
+}
+
 pub fn Hill.start(self, point: Int) -> Int { point - 1 - @legs[point - 1].back % point }
 
 fn Hill.is_end(self, point: Int) -> Bool {

@@ -34,8 +34,17 @@ pub spec fn is_lift_rounded_up(stretch: Stretch, units: Int) -> Bool {
   (units - 1) * slope.run < 434 * slope.rise * stretch.length <= units * slope.run
 }
 
+// A height above the first pump, as the pressure that it costs. It lies between these two, which
+// differ only partway along a slope.
+pub data Elevation { least: Psi = 0, most: Psi = 0 }
+
 // The first pump, a junction or a nozzle. A shut nozzle is just the end of its hose.
-pub data Point { name: Text, feed: Stretch? = none, open_nozzle: Nozzle? = none }
+pub data Point {
+  name: Text,
+  elevation: Elevation = Elevation {},
+  feed: Stretch? = none,
+  open_nozzle: Nozzle? = none,
+}
 
 // The points form a tree. The first is the pump, and each of the others is fed from an earlier one.
 pub spec fn is_tree(points: [Point]) -> Bool {
@@ -66,6 +75,7 @@ pub spec fn is_split_of(whole: Layout, split: Layout, at: Int) -> Bool {
     and split.points.size == whole.points.size + 1
     and every each in 0..at { split.points[each] == whole.points[each] }
     and are_parts_of(whole.points[at], split.points[at], split.points[at + 1], at)
+    and is_on_its_slope(split.points, at)
     and every each in at + 1..whole.points.size {
       is_renumbered(whole.points[each], split.points[each + 1], at)
     }
@@ -86,6 +96,15 @@ spec fn are_parts_of(point: Point, middle: Point, end: Point, at: Int) -> Bool {
     and end == Point { ..point, feed: far }
 }
 
+// The point is higher than its stretch's start by that stretch's lift.
+spec fn is_on_its_slope(points: [Point], at: Int) -> Bool {
+  point = points.get(at) else return false
+  feed = point.feed else return false
+  start = points.get(feed.from) else return false
+  is_lift_rounded_down(feed, point.elevation.least.units - start.elevation.least.units)
+    and is_lift_rounded_up(feed, point.elevation.most.units - start.elevation.most.units)
+}
+
 spec fn is_renumbered(point: Point, moved: Point, at: Int) -> Bool {
   feed = point.feed else return false
   new_feed = moved.feed else return false
@@ -102,8 +121,15 @@ pub fn Layout.split(self, at: Size, distance: Length, name: Str) -> Layout {
 
   end = @points[at]
   feed = end.feed else panic("the point has a feed")
+  near = Stretch { ..feed, length: distance }
+  start = @points[feed.from].elevation
+  elevation = Elevation {
+    least: start.least + near.least_lift(),
+    most: start.most + near.most_lift(),
+  }
+
   var points = copy @points[..at]
-  points.push(Point { name, feed: Stretch { ..feed, length: distance } })
+  points.push(Point { name, elevation, feed: near })
   points.push(Point { ..end, feed: Stretch { ..feed, from: at, length: feed.length - distance } })
   for each in at + 1..@points.size { points.push(@points[each].renumbered(at)) }
   Layout { pump: @pump, spare: @spare, points }

@@ -4,7 +4,7 @@ import json
 import random
 import ./answer { answer }
 import ./hills { FewLegs, Hill, Kind, Leg, Model, Pick, Reading }
-import ./hills { highest_rating, name, random_hill, random_kit, round_kit }
+import ./hills { highest_rating, name, random_camp_below_ridge, random_hill, random_kit, round_kit }
 import ./tables { Tables }
 
 pub type Place = nowhere | beside(share: Int) | at(point: Int) | along(point: Int, distance: Int)
@@ -38,8 +38,8 @@ fn Model.reserve(self, gpm: Int, added: Int) -> Int {
 // pump or hose had to spare on its way there. `loss` and `peak` are those of the latest hose.
 data Water { gpm: Int, flowing: Int, standing: Int, margin: Int, loss: Int = 0, peak: Int = 0 }
 
-// Runs along `length` feet of the leg.
-fn Water.run(edit self, kind: Kind, leg: Leg, length: Int) {
+// Runs along `length` feet of the leg, on which the water above puts `weight`.
+fn Water.run(edit self, kind: Kind, leg: Leg, length: Int, weight: Int) {
   @loss = kind.loss(@gpm, length) else {
     @margin = -1
     return
@@ -47,7 +47,7 @@ fn Water.run(edit self, kind: Kind, leg: Leg, length: Int) {
 
   // Flowing water is credited with too little of the height, and standing water with too much.
   gain = -434 * leg.rise * length
-  @peak = @standing + max(gain.ceil_div(leg.length), 0)
+  @peak = max(weight, @standing + max(gain.ceil_div(leg.length), 0))
   @flowing += gain.floor_div(leg.length) - @loss
   @standing += gain.ceil_div(leg.length)
   @margin = min(@margin, kind.rating - @peak)
@@ -64,12 +64,54 @@ fn Water.boost(edit self, spare: Model, setting: Int) {
   @standing = max(@standing, setting * 1000)
 }
 
-// The water as it reaches each point, and as it reaches a second pump in the line.
-data Gauges { points: List<Water>, intake: Water }
+fn Hill.is_beyond(self, place: Place, point: Int) -> Bool {
+  if point == 0 { return false }
+  (place is :along(end, _) and end == point)
+    or place == :at(@start(point))
+    or @is_beyond(place, @start(point))
+}
 
-fn Hill.blank_gauges(self) -> Gauges {
+// The weight of the water above the hose that ends at each point, and above the one that ends at a
+// second pump partway along a leg.
+data Weights { points: List<Int>, intake: Int = 0 }
+
+fn Hill.weights(self, place: Place) -> Weights {
+  // Heights are in parts of a foot here, so that the second pump's is whole.
+  parts = if place is :along(end, _) { @legs[end - 1].length } else { 1 }
+  heights = List.filled_by(@legs.size + 1, point => @height(point) * parts)
+  pump_height = match place {
+    :along(end, distance) => heights[@start(end)] + @legs[end - 1].rise * distance
+    else => 0
+  }
+
+  var highest = pump_height, highest_near = pump_height
+  for point, height in heights {
+    highest = max(highest, height)
+    if not @is_beyond(place, point) { highest_near = max(highest_near, height) }
+  }
+
+  var weights = Weights { points: [0] }
+  for point in 1..=@legs.size {
+    var start = heights[@start(point)]
+    if place is :along(end, _) and end == point {
+      weights.intake = (434 * (highest_near - min(start, pump_height))).ceil_div(parts)
+      start = pump_height
+    }
+
+    top = if @is_beyond(place, point) { highest } else { highest_near }
+    weights.points.push((434 * (top - min(start, heights[point]))).ceil_div(parts))
+  }
+
+  weights
+}
+
+// The water as it reaches each point, and as it reaches a second pump in the line. A set of gauges
+// is for one place of that pump.
+data Gauges { points: List<Water>, intake: Water, weights: Weights }
+
+fn Hill.blank_gauges(self, place: Place) -> Gauges {
   dry = Water { gpm: 0, flowing: 0, standing: 0, margin: 0 }
-  Gauges { points: List.filled(@legs.size + 1, dry), intake: dry }
+  Gauges { points: List.filled(@legs.size + 1, dry), intake: dry, weights: @weights(place) }
 }
 
 // Follows the water on from a point, and returns the least margin that it meets.
@@ -89,12 +131,12 @@ fn Hill.follow(self, setup: Setup, point: Int, take water: Water, edit gauges: G
     kind = @kit.kinds[leg.kind]
     var branch = Water { ..water, gpm: @gpm(next) }
     if setup.place is :along(end, distance) and end == next {
-      branch.run(kind, leg, distance)
+      branch.run(kind, leg, distance, gauges.weights.intake)
       gauges.intake = branch
       branch.boost(@kit.models[@spare], setup.second)
-      branch.run(kind, leg, leg.length - distance)
+      branch.run(kind, leg, leg.length - distance, gauges.weights.points[next])
     } else {
-      branch.run(kind, leg, leg.length)
+      branch.run(kind, leg, leg.length, gauges.weights.points[next])
     }
 
     margin = min(margin, @follow(setup, next, branch, edit gauges))
@@ -118,7 +160,7 @@ fn Hill.trial(self, setup: Setup, edit gauges: Gauges) -> Int {
 }
 
 fn Hill.is_safe(self, setup: Setup) -> Bool {
-  var gauges = @blank_gauges()
+  var gauges = @blank_gauges(setup.place)
   @trial(setup, edit gauges) >= 0
 }
 
@@ -130,12 +172,13 @@ fn Hill.lowest_lone_setting(self) -> Int? {
   none
 }
 
-// Every place for a second pump, in the order that settles a tie.
+// Every place for a second pump that water flows through, in the order that settles a tie.
 fn Hill.places(self) -> List<Place> {
   var places = List<Place>()
   for share in 1..@gpm(0) { places.push(:beside(share)) }
   places.push(:at(0))
   for index, leg in @legs {
+    if @gpm(index + 1) == 0 { continue }
     section = @kit.kinds[leg.kind].section
     for distance in 0..leg.length by section { places.push(:along(index + 1, distance)) }
     places.push(:at(index + 1))
@@ -146,8 +189,9 @@ fn Hill.places(self) -> List<Place> {
 
 // The first place with the widest margin, and that margin in whole psi.
 fn Hill.best_place(self) -> (Place, Int)? {
-  var best: (Place, Int)? = none, gauges = @blank_gauges()
+  var best: (Place, Int)? = none
   for place in @places() {
+    var gauges = @blank_gauges(place)
     for first in 0..=highest_rating {
       for second in 0..=highest_rating {
         margin = down(@trial(Setup { place, first, second }, edit gauges))
@@ -192,7 +236,7 @@ fn Hill.opening_lines(self, setup: Setup, intake: Water) -> List<Text> {
 }
 
 fn hose_line(from: Str, to: Str, water: Water) -> Text {
-  "hose {from} {to} gpm={water.gpm} friction={up(water.loss)} peak={max(up(water.peak), 0)}"
+  "hose {from} {to} gpm={water.gpm} friction={up(water.loss)} peak={up(water.peak)}"
 }
 
 // The whole reply for a safe setup.
@@ -242,9 +286,10 @@ fn Hill.refusal(self) -> List<Text> {
     some(_) => {}
   }
 
+  weights = @weights(:nowhere)
   for index, leg in @legs {
     (start, end) = (@start(index + 1), index + 1)
-    peak = needs * 1000 - 434 * min(@height(start), @height(end))
+    peak = max(weights.points[end], needs * 1000 - 434 * min(@height(start), @height(end)))
     rating = @kit.kinds[leg.kind].rating
     if peak > rating {
       lines.push("hose-bursts {name(start)} {end} peak={up(peak)} rated={down(rating)}")
@@ -312,6 +357,20 @@ pub fn ask(hill: Hill) -> Reply {
   Reply { lines: text.lines().map(line => "{line}") }
 }
 
+// What the nozzles beyond a second pump need at its outlet. If it's only there for its valve, more
+// than that may reach it.
+fn Hill.outlet_need(self, setup: Setup, gauges: Gauges) -> Int {
+  outlet = max(gauges.intake.flowing, setup.second * 1000)
+  var need = 0
+  for point, water in gauges.points {
+    if water.gpm > 0 and @is_beyond(setup.place, point) {
+      need = max(need, outlet - water.flowing + (@open_tip(point)?.needs else 0))
+    }
+  }
+
+  need
+}
+
 // Checks every figure in a reply. Returns its setup and its margin in whole psi, unless it refuses.
 fn check_figures(hill: Hill, reply: Reply) -> (Setup, Int)? {
   // Something has to be in the way of one pump, unless the reply approves.
@@ -323,7 +382,7 @@ fn check_figures(hill: Hill, reply: Reply) -> (Setup, Int)? {
   }
 
   setup = reply.setup()
-  var gauges = hill.blank_gauges()
+  var gauges = hill.blank_gauges(setup.place)
   margin = hill.trial(setup, edit gauges)
   expect margin >= 0 and reply.is_balanced()
   expect reply.lines == hill.instructions(setup, gauges)
@@ -332,7 +391,14 @@ fn check_figures(hill: Hill, reply: Reply) -> (Setup, Int)? {
   match setup.place {
     :nowhere | :beside(_) =>
       expect setup.first == 0 or not hill.is_safe(Setup { ..setup, first: setup.first - 1 })
-    :at(_) | :along(_, _) => expect not hill.is_safe(Setup { ..setup, second: setup.second - 1 })
+    :at(_) | :along(_, _) => {
+      // Where the water that arrives is enough, the need may be rounded down, if that gains margin.
+      need = hill.outlet_need(setup, gauges)
+      if setup.second != up(need) {
+        expect setup.second == down(need) and gauges.intake.flowing >= need
+        expect down(hill.trial(Setup { ..setup, second: up(need) }, edit gauges)) < down(margin)
+      }
+    }
   }
 
   (setup, down(margin))
@@ -391,6 +457,33 @@ test "it agrees on a thousand more, each with uneven tables of its own" {
   }
 
   expect kinds.keys().sorted() == every_kind_of_reply
+}
+
+test "it agrees on hills where a second pump's valve may be all that's needed" {
+  set_time_limit(120s)
+  var rng = random.new(6), valves = 0
+  for index in 0..1000 {
+    kit = if index % 2 == 0 { round_kit() } else { random_kit(edit rng) }
+    hill = random_camp_below_ridge(edit rng, kit)
+    is_proposed = compare_with_model(hill) is "at" | "between"
+
+    // One pump would do, but for the ridge.
+    var level = copy hill
+    level.legs[2].rise = 0
+    if is_proposed and level.lowest_lone_setting() is not none { valves += 1 }
+  }
+
+  expect valves >= 100
+}
+
+test "it agrees where rounding a second pump's setting up would cost it a psi of reserve" {
+  legs: List<Leg> = [
+    Leg { back: 0, kind: 0, length: 84, rise: -13, tip: 0, is_open: true },
+    Leg { back: 1, kind: 1, length: 99, rise: 16, tip: 0, is_open: true },
+    Leg { back: 0, kind: 1, length: 115, rise: 56, tip: 1, is_open: false },
+    Leg { back: 1, kind: 1, length: 159, rise: -5, tip: 1, is_open: true },
+  ]
+  expect compare_with_model(Hill { kit: round_kit(), pump: 1, spare: 0, legs }) == "between"
 }
 
 // Such hills have too many setups to try, so this doesn't show that the place is the best.

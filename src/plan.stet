@@ -6,22 +6,26 @@ import ./pressure {
 }
 import ./tables { Pump }
 import ./units { Gpm, Psi, Setting, round_down }
+import ./weight { are_tops, bears_on, water_tops }
 
 pub type Plan {
   pub readonly flow: Flow,
   pub readonly pumping: Pumping,
   pub readonly flowing: List<Psi>,   // at each point, while the open nozzles flow
   pub readonly standing: List<Psi>,  // at each point, once they're all shut
+  pub readonly tops: List<Psi>,      // the elevation of the water above each point's stretch
 }
   claim are_pressures(@flow.layout, flowing_drops(@flow), @pumping, @flowing)
   claim are_pressures(@flow.layout, standing_drops(@flow.layout), @pumping, @standing)
+  claim are_tops(@flow.layout, @pumping.valve(), @tops)
 
 pub fn Plan.new(take flow: Flow, pumping: Pumping) -> Plan {
   claim result.flow == old flow and result.pumping == pumping
 
   flowing = pressures(flow.layout, flowing_drops(flow), pumping)
   standing = pressures(flow.layout, standing_drops(flow.layout), pumping)
-  Plan { flow, pumping, flowing, standing }
+  tops = water_tops(flow.layout, pumping.valve())
+  Plan { flow, pumping, flowing, standing, tops }
 }
 
 // Every open nozzle gets its rated pressure, and its water gets over every ridge on the way.
@@ -32,12 +36,26 @@ pub spec fn serves_nozzles(plan: Plan) -> Bool {
   }
 }
 
-// At these pressures, neither end of any hose is over its rating.
+// Neither these pressures from the pumps, nor the weight of the water above, puts either end of any
+// hose over its rating.
 pub spec fn hoses_hold(plan: Plan, psi: [Psi]) -> Bool {
   psi.size == plan.flow.layout.points.size and every at, point in plan.flow.layout.points {
     if point.feed is some(feed) {
       sent_on(plan.pumping, feed.from, psi[feed.from]) <= feed.hose.rated_psi
         and psi[at] <= feed.hose.rated_psi
+        and weighs_at_most(plan, feed, at, feed.hose.rated_psi)
+    }
+  }
+}
+
+// No water that bears on `feed`, which ends at the point `at`, puts more than `limit` on either
+// end.
+spec fn weighs_at_most(plan: Plan, feed: Stretch, at: Int, limit: Psi) -> Bool {
+  points = plan.flow.layout.points
+  0 <= at < points.size and feed.from < points.size and every source, point in points {
+    if bears_on(plan.flow.layout, plan.pumping.valve(), source, at) {
+      point.elevation.most.units - points[feed.from].elevation.least.units <= limit.units
+        and point.elevation.most.units - points[at].elevation.least.units <= limit.units
     }
   }
 }
@@ -91,10 +109,22 @@ spec fn are_possible(layout: Layout, drops: [Psi]) -> Bool {
   }
 }
 
-// Whichever nozzles the crew shuts or opens, and so whatever the friction becomes, no hose bursts.
-pub proof fn no_hose_ever_bursts(safe: Safe, drops: [Psi], psi: [Psi]) {
-  require are_possible(safe.plan.flow.layout, drops)
-  require are_pressures(safe.plan.flow.layout, drops, safe.plan.pumping, psi)
+// The pumps are where the plan puts them, but either may be turned down. One that has stopped is
+// at 0, and still lets water through.
+spec fn is_turned_down(planned: Pumping, now: Pumping) -> Bool {
+  now.setting <= planned.setting
+    and if now.second is some(:relay(relay)) {
+      planned.second is some(:relay(full)) and relay.at == full.at and relay.setting <= full.setting
+    } else {
+      true
+    }
+}
+
+// Whichever nozzles the crew shuts or opens, and so whatever the friction becomes, and whichever
+// pumps stop, no hose bursts.
+pub proof fn no_hose_ever_bursts(safe: Safe, drops: [Psi], now: Pumping, psi: [Psi]) {
+  require are_possible(safe.plan.flow.layout, drops), is_turned_down(safe.plan.pumping, now)
+  require are_pressures(safe.plan.flow.layout, drops, now, psi)
   claim hoses_hold(safe.plan, psi)
 
   // Friction only lowers a pressure, so the worst case for a hose is when nothing flows.
@@ -115,8 +145,19 @@ fn Plan.starves_a_point(self) -> Bool {
 
 // The highest pressure in `feed`, which is the stretch that ends at the point `at`.
 pub fn Plan.peak(self, feed: Stretch, at: Size) -> Psi {
-  claim result == highest_in(self, @standing, feed, at)
+  // It's the least figure that covers both the running pumps and the water above.
+  claim every limit: Psi {
+    (result <= limit)
+      == (highest_in(self, @standing, feed, at) <= limit and weighs_at_most(self, feed, at, limit))
+  }
 
+  points = @flow.layout.points
+  bottom = min(points[feed.from].elevation.least, points[at].elevation.least)
+  max(@pumped_peak(feed, at), @tops[at] - bottom)
+}
+
+// The highest pressure that the running pumps put in that stretch.
+fn Plan.pumped_peak(self, feed: Stretch, at: Size) -> Psi {
   max(@pumping.leaving(feed.from, @standing[feed.from]), @standing[at])
 }
 
@@ -126,10 +167,11 @@ spec fn highest_in(plan: Plan, psi: [Psi], feed: Stretch, at: Int) -> Psi {
   max(sent_on(plan.pumping, feed.from, start), psi.get(at) else 0)
 }
 
-// Whichever nozzles the crew shuts, no hose gets more than the peak that they were told.
-pub proof fn no_peak_is_passed(plan: Plan, drops: [Psi], psi: [Psi]) {
-  require are_possible(plan.flow.layout, drops)
-  require are_pressures(plan.flow.layout, drops, plan.pumping, psi)
+// Whichever nozzles the crew shuts and whichever pumps stop, the pumps put no more in a hose than
+// its peak allows for.
+pub proof fn no_peak_is_passed(plan: Plan, drops: [Psi], now: Pumping, psi: [Psi]) {
+  require are_possible(plan.flow.layout, drops), is_turned_down(plan.pumping, now)
+  require are_pressures(plan.flow.layout, drops, now, psi)
   claim every at, point in plan.flow.layout.points {
     if point.feed is some(feed) {
       highest_in(plan, psi, feed, at) <= highest_in(plan, plan.standing, feed, at)
@@ -250,11 +292,14 @@ pub fn Plan.weakest_nozzle(self) -> Size? {
   weakest?.0
 }
 
-// The least that any hose stays below its rating, or `at_most` if that's less.
-pub fn Plan.least_hose_margin(self, at_most: Psi) -> Psi {
+// How much more the pumps could put in every hose, or `at_most` if that's less. The water above a
+// hose takes none of this room, since its weight doesn't add to their pressure.
+pub fn Plan.headroom(self, at_most: Psi) -> Psi {
   var least = at_most
   for at, point in @flow.layout.points {
-    if point.feed is some(feed) { least = min(least, @hose_margin(feed, at)) }
+    if point.feed is some(feed) {
+      least = min(least, feed.hose.rated_psi - @pumped_peak(feed, at))
+    }
   }
 
   least
@@ -262,7 +307,11 @@ pub fn Plan.least_hose_margin(self, at_most: Psi) -> Psi {
 
 // The whole psi to spare, in whichever pump or hose is nearest its limit.
 pub fn Safe.margin(self) -> Int {
-  var reserve = @plan.first_duty().safe_reserve()
-  if @plan.second_duty() is some(duty) { reserve = min(reserve, duty.safe_reserve()) }
-  round_down(@plan.least_hose_margin(reserve))
+  var least = @plan.first_duty().safe_reserve()
+  if @plan.second_duty() is some(duty) { least = min(least, duty.safe_reserve()) }
+  for at, point in @plan.flow.layout.points {
+    if point.feed is some(feed) { least = min(least, @plan.hose_margin(feed, at)) }
+  }
+
+  round_down(least)
 }

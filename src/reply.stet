@@ -79,9 +79,7 @@ fn hose_lines(plan: Plan) -> Text {
   var text = ""
   for at, point in points {
     feed = point.feed else continue
-
-    // A shut branch that lies higher than the pump lifts the water is dry.
-    peak = max(round_up(plan.peak(feed, at)), 0)
+    peak = round_up(plan.peak(feed, at))
     text.add("hose {points[feed.from].name} {point.name} gpm={plan.flow.gpm[at]}")
     text.add(" friction={round_up(plan.flow.friction[at])} peak={peak}\n")
   }

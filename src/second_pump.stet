@@ -6,6 +6,7 @@ import ./plan { Plan, Safe, need }
 import ./pressure { Pumping, Relay }
 import ./request { second_pump_name }
 import ./units { Gpm, Psi, Setting, round_down, round_up }
+import ./weight { beyond_relay }
 
 // The plan adds a second pump to this layout, and changes nothing else.
 pub spec fn adds_a_pump(layout: Layout, plan: Plan) -> Bool {
@@ -43,11 +44,11 @@ pub fn best_plan(flow: Flow) -> Safe? {
         }
 
         prove distance % feed.hose.section_feet == 0
-        keep_better(edit best, relay_plan(split, at))
+        try_relay(edit best, split, at)
       }
     }
 
-    if point.open_nozzle is none { keep_better(edit best, relay_plan(flow, at)) }
+    if point.open_nozzle is none { try_relay(edit best, flow, at) }
   }
 
   best
@@ -82,39 +83,47 @@ fn side_by_side_plan(flow: Flow) -> Plan? {
   Plan(flow, Pumping { ..one_pump.lowest_plan(flow).pumping, second: :beside(best_share) })
 }
 
-// The best settings for a relay at the point `at`. None if a flow is past its pump's table.
-fn relay_plan(take flow: Flow, at: Size) -> Plan? {
-  claim if result is some(plan) {
-    plan.flow == old flow and plan.pumping.second is some(:relay(relay)) and relay.at == at
-  }
+// Tries a relay at the point `at`, with its best settings.
+fn try_relay(edit best: Safe?, take flow: Flow, at: Size) {
+  claim best == old best
+    or (best is some(safe) and safe.plan.flow == old flow and safe.plan.pumping.valve() == at)
 
-  first_capacity = try flow.layout.pump.capacity_at(flow.gpm[0])
-  relay_capacity = try flow.layout.spare.capacity_at(flow.gpm[at])
+  first_capacity = flow.layout.pump.capacity_at(flow.gpm[0]) else return
+  relay_capacity = flow.layout.spare.capacity_at(flow.gpm[at]) else return
   idle = Plan(flow, Pumping { setting: 0 })
-  (lowest, relay_setting) = lowest_settings(idle, at)
+  (lowest, outlet_need) = needs(idle, at)
+  relay = Relay { at, setting: round_up(outlet_need) }
 
   // Below `floor` the first pump leaves the relay too much to add, and above `ceiling` it overworks
   // itself or a hose. Halfway between, both have the same to spare.
-  floor = relay_setting - round_down(idle.flowing[at] + relay_capacity)
-  ceiling = round_down(idle.least_hose_margin(first_capacity))
+  floor = relay.setting - round_down(idle.flowing[at] + relay_capacity)
+  ceiling = round_down(idle.headroom(first_capacity))
   setting = max(lowest, (floor + ceiling).floor_div(2))
-  Plan(flow, Pumping { setting, second: :relay(Relay { at, setting: relay_setting }) })
+  keep_better(edit best, Plan(flow, Pumping { setting, second: :relay(relay) }))
+
+  // If the first pump can serve every nozzle, the relay is only there for its valve. It then
+  // needn't add even the fraction of a psi by which its setting was rounded up.
+  unaided = max(lowest, round_up(outlet_need - idle.flowing[at]))
+  if unaided <= ceiling {
+    valve = Relay { at, setting: round_down(outlet_need) }
+    keep_better(edit best, Plan(idle.flow, Pumping { setting: unaided, second: :relay(valve) }))
+  }
 }
 
 // The lowest setting at which the first pump serves its own points and the relay's intake, and the
-// lowest at which the relay serves the rest. In `idle`, the first pump is alone and set to 0.
-fn lowest_settings(idle: Plan, relay_at: Size) -> (Setting, Setting) {
+// pressure that the rest need at the relay's outlet. In `idle`, the first pump is alone and set
+// to 0.
+fn needs(idle: Plan, relay_at: Size) -> (Setting, Psi) {
   layout = idle.flow.layout
-  var first = max(0, round_up(layout.spare.min_intake_psi - idle.flowing[relay_at])), second = 0
-  var is_beyond = List<Bool>()
-  for at, point in layout.points {
-    is_beyond.push(point.feed is some(feed) and (feed.from == relay_at or is_beyond[feed.from]))
-    if not is_beyond[at] {
+  var first = max(0, round_up(layout.spare.min_intake_psi - idle.flowing[relay_at]))
+  var outlet: Psi = 0
+  for at, is_beyond in beyond_relay(layout, relay_at) {
+    if not is_beyond {
       first = max(first, shortfall(idle, at))
     } else if need(idle.flow, at) is some(least) {
-      second = max(second, round_up(least + idle.flowing[relay_at] - idle.flowing[at]))
+      outlet = max(outlet, least + idle.flowing[relay_at] - idle.flowing[at])
     }
   }
 
-  (first, second)
+  (first, outlet)
 }
