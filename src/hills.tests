@@ -165,6 +165,13 @@ pub fn Hill.with_high_branches(self) -> Hill {
   hill
 }
 
+// The same hill with each length rounded up to half a section, so that many points are couplings.
+pub fn Hill.in_half_sections(self) -> Hill {
+  var hill = copy self
+  for edit leg in hill.legs { leg.length = leg.length.round_up(@kit.kinds[leg.kind].section / 2) }
+  hill
+}
+
 // Two lines leave the pump. One goes down to a camp, and the other forks, with one branch shut on a
 // ridge. So a second pump's valve can come between the ridge and the camp.
 pub fn random_camp_below_ridge(edit rng: random.Rng, take kit: Kit) -> Hill {

@@ -1,0 +1,62 @@
+// Unrolls each hill's hoses a foot at a time, as a crew would, and notes where they're joined.
+import random
+import ./hills { Hill, random_hill, random_kit, round_kit }
+import ./model { Place, ask }
+
+// Goes on from a point, with `left` feet of the hose that arrived there still to unroll.
+fn unroll(hill: Hill, point: Int, left: Int, edit couplings: List<Place>) {
+  var ends = List<Int>()
+  for end in 1..=hill.legs.size {
+    if hill.start(end) == point { ends.push(end) }
+  }
+
+  // A pump, a wye or a reducer is screwed to the end of a hose.
+  has_fitting = point == 0
+    or ends.size > 1
+    or ends.any(end => hill.legs[end - 1].kind != hill.legs[point - 1].kind)
+  if has_fitting or left == 0 { couplings.push(:at(point)) }
+  for end in ends {
+    leg = hill.legs[end - 1]
+    var in_hand = if has_fitting { 0 } else { left }
+    for distance in 0..leg.length {
+      if in_hand == 0 {
+        couplings.push(:along(end, distance))
+        in_hand = hill.kit.kinds[leg.kind].section
+      }
+
+      in_hand -= 1
+    }
+
+    unroll(hill, end, in_hand, edit couplings)
+  }
+}
+
+// Returns true if the second pump isn't a whole number of sections from its stretch's start.
+fn check_place(hill: Hill) -> Bool {
+  reply = ask(hill)
+  if reply.lines[0] != "SECOND-PUMP 1" { return false }
+  place = reply.setup().place
+  var couplings = List<Place>()
+  unroll(hill, 0, 0, edit couplings)
+  expect place is :beside(_) or couplings.has(place)
+
+  place is :along(end, distance) and distance % hill.kit.kinds[hill.legs[end - 1].kind].section != 0
+}
+
+test "a second pump is only ever sent to where two hoses are joined" {
+  set_time_limit(120s)
+  (feet, pressure) = each((1, 1), (7, 9))
+  var rng = random.new(7), counted_on = 0
+  for index in 0..2500 {
+    var kit = if index % 2 == 0 { round_kit() } else { random_kit(edit rng) }
+
+    // Two kinds may have the same figures, and still be two kinds.
+    if index % 5 == 0 { kit.kinds[1] = kit.kinds[0] }
+    hill = random_hill(edit rng, kit.scaled(feet, pressure, gpm: 1), scale: feet)
+    for variant in [hill, hill.in_half_sections()] {
+      if check_place(variant) { counted_on += 1 }
+    }
+  }
+
+  expect counted_on >= 20
+}
