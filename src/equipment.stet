@@ -2,7 +2,7 @@
 import ./layout { Elevation, Layout, Point, Slope, Stretch }
 import ./request { HoseLine, Request, first_pump_name }
 import ./tables { Tables }
-import ./units { psi_per_foot }
+import ./units { Length, psi_per_foot }
 
 // The names that the tables lack, in the order of the request.
 pub data Unknown { pumps: Set<Text>, hoses: Set<Text>, nozzles: Set<Text> }
@@ -30,6 +30,16 @@ spec fn is_as_asked(tables: Tables, asked: Request, line: HoseLine, point: Point
     }
 }
 
+// Couplings are counted on from the stretch before if the line runs on, and otherwise from 0.
+spec fn is_counted_on(asked: Request, line: HoseLine, start: Point, end: Point) -> Bool {
+  feed = end.feed else return false
+  if asked.runs_on(line) {
+    start.feed is some(arriving) and feed.line_before == arriving.line_before + arriving.length
+  } else {
+    feed.line_before == 0
+  }
+}
+
 pub fn equip(tables: Tables, asked: Request) -> Layout {
   claim succeeds
     == (tables.pumps.has(asked.pump)
@@ -43,6 +53,7 @@ pub fn equip(tables: Tables, asked: Request) -> Layout {
       and result.points[0] == Point { name: first_pump_name }
       and every index, line in asked.hoses {
         is_as_asked(tables, asked, line, result.points[index + 1])
+          and is_counted_on(asked, line, result.points[line.from], result.points[index + 1])
       }
   }
 
@@ -50,19 +61,33 @@ pub fn equip(tables: Tables, asked: Request) -> Layout {
   spare = tables.pumps.get(asked.spare) else fail unknown_names(tables, asked)
   var points: List<Point> = [Point { name: first_pump_name }]
   for line in asked.hoses {
-    points.push(far_end(tables, asked, line) else fail unknown_names(tables, asked))
+    line_before = match points[line.from].feed {
+      some(arriving) if asked.runs_on(line) => arriving.line_before + arriving.length
+      else => 0
+    }
+
+    points.push(far_end(tables, asked, line, line_before) else fail unknown_names(tables, asked))
   }
 
   Layout(pump, spare, points)
 }
 
-fn far_end(tables: Tables, asked: Request, line: HoseLine) -> Point? {
+fn far_end(tables: Tables, asked: Request, line: HoseLine, line_before: Length) -> Point? {
   claim (result is not none) == is_listed(tables, line)
-  claim if result is some(point) { is_as_asked(tables, asked, line, point) }
+  claim if result is some(point) {
+    is_as_asked(tables, asked, line, point) and point.feed?.line_before == line_before
+  }
 
   hose = try tables.hoses.get(line.kind)
   slope = Slope { rise: line.height - asked.height_of(line.from), run: line.length }
-  feed = Stretch { from: line.from, hose: Frozen.of(copy hose), length: line.length, slope }
+  feed = Stretch {
+    from: line.from,
+    hose: Frozen.of(copy hose),
+    line_before,
+    length: line.length,
+    slope,
+  }
+
   lift = psi_per_foot * line.height
   var point = Point { name: line.to, elevation: Elevation { least: lift, most: lift }, feed }
   if line.nozzle is some(listed) {

@@ -168,7 +168,10 @@ pub fn Hill.with_high_branches(self) -> Hill {
 // The same hill with each length rounded up to half a section, so that many points are couplings.
 pub fn Hill.in_half_sections(self) -> Hill {
   var hill = copy self
-  for edit leg in hill.legs { leg.length = leg.length.round_up(@kit.kinds[leg.kind].section / 2) }
+  for edit leg in hill.legs {
+    leg.length = leg.length.round_up(@kit.kinds[leg.kind].section / 2)
+  }
+
   hill
 }
 

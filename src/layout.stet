@@ -5,8 +5,22 @@ import ./units { Feet, Length, Psi, Run, psi_per_foot }
 // The ground gains `rise` feet of height for every `run` feet of hose.
 pub data Slope { rise: Feet, run: Run }
 
-// `from` is the index of the point where it starts.
-pub data Stretch { from: Size, hose: Frozen<Hose>, length: Length, slope: Slope }
+// `from` is the index of the point where it starts. A line of hose may run on through several
+// stretches, and `line_before` is how much of it comes before this one.
+pub data Stretch {
+  from: Size,
+  hose: Frozen<Hose>,
+  line_before: Length,
+  length: Length,
+  slope: Slope,
+}
+
+// How far it is from the stretch's start to the line's next coupling, which may be past its end.
+pub fn Stretch.first_coupling(self) -> Length {
+  claim result < @hose.section_feet and (@line_before + result) % @hose.section_feet == 0
+
+  (-@line_before).floor_mod(@hose.section_feet)
+}
 
 // A stretch's lift is the pressure that its rise costs, which is negative downhill. For part of a
 // slope, it may lie between two thousandths of a psi. This is the lower of them.
@@ -89,6 +103,8 @@ spec fn are_parts_of(point: Point, middle: Point, end: Point, at: Int) -> Bool {
     and far.from == at
     and near.hose == feed.hose
     and far.hose == feed.hose
+    and near.line_before == feed.line_before
+    and far.line_before == feed.line_before + near.length
     and near.length + far.length == feed.length
     and near.slope == feed.slope
     and far.slope == feed.slope
@@ -122,6 +138,13 @@ pub fn Layout.split(self, at: Size, distance: Length, name: Str) -> Layout {
   end = @points[at]
   feed = end.feed else panic("the point has a feed")
   near = Stretch { ..feed, length: distance }
+  far = Stretch {
+    ..feed,
+    from: at,
+    line_before: feed.line_before + distance,
+    length: feed.length - distance,
+  }
+
   start = @points[feed.from].elevation
   elevation = Elevation {
     least: start.least + near.least_lift(),
@@ -130,7 +153,7 @@ pub fn Layout.split(self, at: Size, distance: Length, name: Str) -> Layout {
 
   var points = copy @points[..at]
   points.push(Point { name, elevation, feed: near })
-  points.push(Point { ..end, feed: Stretch { ..feed, from: at, length: feed.length - distance } })
+  points.push(Point { ..end, feed: far })
   for each in at + 1..@points.size { points.push(@points[each].renumbered(at)) }
   Layout { pump: @pump, spare: @spare, points }
 }

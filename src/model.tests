@@ -172,6 +172,18 @@ fn Hill.lowest_lone_setting(self) -> Int? {
   none
 }
 
+// How far a point is from where its line began, which is 0 unless the line runs on through it.
+fn Hill.along_line(self, point: Int) -> Int {
+  if point == 0 { return 0 }
+  arriving = @legs[point - 1]
+  var kinds = List<Int>()
+  for index, leg in @legs {
+    if @start(index + 1) == point { kinds.push(leg.kind) }
+  }
+
+  if kinds == [arriving.kind] { @along_line(@start(point)) + arriving.length } else { 0 }
+}
+
 // Every place for a second pump that water flows through, in the order that settles a tie.
 fn Hill.places(self) -> List<Place> {
   var places = List<Place>()
@@ -180,8 +192,12 @@ fn Hill.places(self) -> List<Place> {
   for index, leg in @legs {
     if @gpm(index + 1) == 0 { continue }
     section = @kit.kinds[leg.kind].section
-    for distance in 0..leg.length by section { places.push(:along(index + 1, distance)) }
-    places.push(:at(index + 1))
+    before = @along_line(@start(index + 1))
+    for distance in 0..leg.length {
+      if (before + distance) % section == 0 { places.push(:along(index + 1, distance)) }
+    }
+
+    if @along_line(index + 1) % section == 0 { places.push(:at(index + 1)) }
   }
 
   places
@@ -474,6 +490,23 @@ test "it agrees on hills where a second pump's valve may be all that's needed" {
   }
 
   expect valves >= 100
+}
+
+test "it agrees on lines that run on through points, of which many are couplings" {
+  set_time_limit(120s)
+  var rng = random.new(8), at_couplings = 0
+  for _ in 0..500 {
+    var hill = random_hill(edit rng, round_kit()).in_half_sections()
+    for edit leg in hill.legs { leg.back = 0 }
+
+    // The kinds differ only in name, which still starts the count again.
+    hill.kit.kinds[0] = hill.kit.kinds[1]
+    if compare_with_model(hill) == "at" and ask(hill).setup().place is :at(point) {
+      if hill.along_line(point) > 0 { at_couplings += 1 }
+    }
+  }
+
+  expect at_couplings >= 5
 }
 
 test "it agrees where rounding a second pump's setting up would cost it a psi of reserve" {

@@ -45,6 +45,13 @@ pub fn Request.height_of(self, point: Size) -> Height {
   if point == 0 { 0 } else { @hoses[point - 1].height }
 }
 
+// The line runs on through this stretch's start, with no pump, wye or change of kind there.
+pub fn Request.runs_on(self, line: HoseLine) -> Bool {
+  line.from > 0
+    and @hoses[line.from - 1].kind == line.kind
+    and @hoses.count(other => other.from == line.from) == 1
+}
+
 // The height partway along a stretch, rounded to a foot toward its start. It's only for telling a
 // crew where to go, since it's too coarse for working out pressures.
 pub fn Request.height_along(self, line: HoseLine, distance: Length) -> Height {

@@ -1,6 +1,6 @@
 // Searches for a place for a second pump. The search only suggests plans: `Safe.of` decides.
 import ./flow { Flow }
-import ./layout { Layout, Point, is_split_of }
+import ./layout { Layout, is_split_of }
 import ./one_pump { shortfall }
 import ./plan { Plan, Safe, need }
 import ./pressure { Pumping, Relay }
@@ -13,21 +13,23 @@ pub spec fn adds_a_pump(layout: Layout, plan: Plan) -> Bool {
   match plan.pumping.second {
     none => false
     some(:beside(_)) => plan.flow.layout == layout
-    some(:relay(relay)) => plan.flow.layout == layout
-      or (is_split_of(layout, plan.flow.layout, relay.at)
-        and is_pump_at_coupling(plan.flow.layout.points[relay.at]))
+    some(:relay(relay)) => is_coupling(plan.flow.layout, relay.at)
+      and (plan.flow.layout == layout
+        or (is_split_of(layout, plan.flow.layout, relay.at)
+          and plan.flow.layout.points[relay.at].name == second_pump_name))
   }
 }
 
-// Nobody has to cut a hose to put the pump in.
-spec fn is_pump_at_coupling(point: Point) -> Bool {
-  point.name == second_pump_name
-    and point.feed is some(feed)
-    and feed.length % feed.hose.section_feet == 0
+// Nobody has to cut a hose to put a pump in at this point, since a stretch leaves it a whole number
+// of sections along its line.
+spec fn is_coupling(layout: Layout, at: Int) -> Bool {
+  any point in layout.points {
+    point.feed is some(feed) and feed.from == at and feed.line_before % feed.hose.section_feet == 0
+  }
 }
 
-// Tries beside the first pump, and then at each coupling and point that water flows through, in the
-// request's order. Returns the safe plan with the widest margin, and of equals the first.
+// Tries beside the first pump, and then at each coupling that water flows through, in the request's
+// order. Returns the safe plan with the widest margin, and of equals the first.
 pub fn best_plan(flow: Flow) -> Safe? {
   claim if result is some(safe) { adds_a_pump(flow.layout, safe.plan) }
 
@@ -38,17 +40,21 @@ pub fn best_plan(flow: Flow) -> Safe? {
 
     if flow.gpm[at] == 0 { continue }
     if point.feed is some(feed) {
-      for distance in 0..feed.length by feed.hose.section_feet {
+      for distance in feed.first_coupling()..feed.length by feed.hose.section_feet {
         split = Flow.through(flow.layout.split(at, distance, second_pump_name)) catch _ {
           panic("a split changes no flow")
         }
 
-        prove distance % feed.hose.section_feet == 0
+        prove (feed.line_before + distance) % feed.hose.section_feet == 0
         try_relay(edit best, split, at)
       }
     }
 
-    if point.open_nozzle is none { try_relay(edit best, flow, at) }
+    has_coupling = flow.layout.points.any(next => {
+      next.feed is some(leaving) and leaving.from == at and leaving.first_coupling() == 0
+    })
+
+    if has_coupling { try_relay(edit best, flow, at) }
   }
 
   best
