@@ -1,13 +1,7 @@
 # Notes
 
 ## Open questions
-- **Which tables?** SPEC.md speaks of the agency's tables, but gives none. The server reads them from a file at its start, and has no built-in ones. sample-tables.json has made-up equipment, and isn't for use on a fire.
-- **Do crews gate each nozzle down to its rated pressure?** The server takes it that they do, as the hand method does, so an open nozzle draws exactly its rated flow. A low nozzle that's left wide open would draw more, and could starve a high one.
-- **Must a hose also hold when the nozzles are shut?** The server takes it that it must, which is the safer reading. It assumes that a governor or a relief valve then keeps each pump at its setting.
-- **Can a radio or a handheld cut a packet short?** The server takes it that they can't. A request that loses a whole branch from its end is still a good one, and is approved at too low a setting. A closing `END` line would show that, but every handheld would have to send it.
-- **Should the spare be tried in place of the first pump?** It isn't. So a weak first pump can get REFUSED or SECOND-PUMP where the spare alone would do.
-- **Can the network's users be trusted not to flood it?** Requests are worked out in turn, and the only limit is on each address. On four cores, a small request waited 0.6 s behind one address's burst of the largest layouts, and 26 s behind fifty's. Easy layouts could be answered ahead of the searches instead.
-- **Which units?** Feet, psi and US gallons a minute (gpm).
+- **May a second pump that's only there for its valve be left stopped?** Where enough water already reaches it, it adds nothing, and the plan would hold with it stopped. The reply still gives it a setting, as below, and doesn't say that a check valve alone would do.
 
 ## Rules that must always hold
 1. The flow into every junction equals the flow out, in the whole gpm that the reply shows.
@@ -19,6 +13,10 @@
 7. A second pump is only ever sent to a coupling.
 
 ## Other rules
+- There are no built-in tables.
+- Each pump is taken to keep to its setting when nozzles are shut, by a governor or a relief valve.
+- Packets are taken to arrive whole, so there's no `END` line.
+- The crews' network is trusted. Requests are worked out in turn, so a flood of large layouts delays the small ones.
 - Water loses 0.434 psi for each foot that it rises. Losses in fittings and on the first pump's suction side aren't counted, unless the tables allow for them.
 - Between two rows, a table is read along a straight line. A flow below the first row reads as that row, but a hose with no flow has no friction. Nothing is read past the last row.
 - Pressures are worked out in thousandths of a psi. A reply rounds friction, peaks and needs up, and the other pressures down.
