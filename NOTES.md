@@ -1,16 +1,19 @@
 # Notes
 
 ## Open questions
-- **May a second pump that's only there for its valve be left stopped?** Where enough water already reaches it, it adds nothing, and the plan would hold with it stopped. The reply still gives it a setting, as below, and doesn't say that a check valve alone would do.
+- **Does a pump with no flow count as "the pump nearest its limit"?** It's taken to, with the `reserve` that its line shows. So a small idle pump can make settings or places tie that otherwise wouldn't. The plan is safe either way.
+- **Whose `pump-flow` is it when two pumps side by side can't carry the flow between them?** No share gives any pressure, so the placed one takes the least, which is none. The one line names the first pump, with the whole flow.
+- **Should `placed` lines count toward the 8,192 bytes?** They do. So a request within a line of that limit can get a proposal that doesn't fit when it's sent back, until its names are shortened.
 
 ## Rules that must always hold
 1. The flow into every junction equals the flow out, in the whole gpm that the reply shows.
 2. No layout is approved or proposed in which a hose would exceed its rating, whichever nozzles are shut and whichever pumps stop.
 3. No layout is approved or proposed in which an open nozzle gets less than its rated pressure.
-4. No pump is asked for more than its table says it can give.
+4. No pump is asked for more than its table says it can give, and none that water flows through gets less than its intake needs.
 5. Equipment that's missing from the tables is named, and never guessed at.
-6. Nobody is sent for a second pump if one would do.
-7. A second pump is only ever sent to a coupling.
+6. Nobody is sent for another pump if those in place would do.
+7. The spare is only ever sent to a free coupling, or beside the first pump. No placed pump is moved.
+8. A proposal that's sent back as a `placed` line is approved, with the same settings.
 
 ## Other rules
 - There are no built-in tables.
@@ -23,12 +26,17 @@
 - Pressure mustn't fall below 0 at any point that water has to flow through. A shut branch needs no pressure, but has to hold what reaches it.
 - The water above a hose weighs 0.434 psi for each foot down to the hose's lower end. That weight doesn't add to the pumps' pressure, and never helps to serve a nozzle or to feed a pump.
 - Being exactly at a rating, a capacity or a nozzle's pressure is allowed. No margin of safety is added to the tables'.
-- A second pump goes where the pump or hose that's nearest its limit has the most whole psi to spare. Of equal places, `beside pump` comes first, and then the earliest along the request's hoses. A reply shows a coupling's height rounded to a foot toward its stretch's start, but the pressures are for its exact height.
-- A second pump in the line is set to what the nozzles beyond it need at its outlet, rounded up, even if more than that reaches it. Where the first pump can serve those nozzles unaided, the setting is rounded down instead if that leaves more to spare. Two pumps side by side get the lowest setting that serves every nozzle.
-- A second pump in the line never lowers the pressure that reaches it. It goes only where water flows, and never straight behind a nozzle. A third pump is never proposed.
+- Of all safe whole settings, a plan has those that leave the most whole psi to spare in the pump or hose that's nearest its limit. Of those, it has the lowest for the first pump, and then for each other, working outward from the water.
+- The spare goes where that margin is widest. Of equal places, `beside pump` comes first, and then the earliest along the request's hoses. It goes only where water flows, and never straight behind a nozzle. With eight pumps placed, it isn't proposed.
+- A reply shows a coupling's height rounded to a foot toward its stretch's start, but the pressures are for its exact height. So are those of a placed pump.
+- A pump in the line never lowers the pressure that reaches it. One that already gets enough is set to 0, and its intake and table still count. One with no flow is set to 0, adds nothing and needs no intake pressure. Every valve counts.
+- A pump beside the first takes the whole gpm that lets those running give the most pressure, and of equals the least. That may be none, but never all. If it takes any, it has the first pump's setting.
+- Wherever a pump stands in the line is a coupling, and the count starts again there. The couplings before it stay where they were. A pump at `distance=0` makes its point a coupling too, so the spare may go `at` that point.
+- A refusal takes each pump in place at the lowest setting that serves the nozzles, ridges and pump intakes that it feeds directly.
 - Of equally weak nozzles, the one on the earlier `hose` line is named.
 - Names have to match the tables exactly, so `1.50` isn't `1.5`. An unknown spare or shut nozzle is reported even if it wouldn't be used.
 - A request is INVALID if no nozzle is open, if a hose spans more height than its length, if a hose leaves a nozzle, or if it names a point twice or calls one `pump` or `pump2`.
-- A request may have 8,192 bytes of UTF-8, 200 stretches, 100,000 feet of hose, heights within 30,000 feet and an id of 64 bytes. If its id is missing or too long, the reply's is `?`.
+- It's also INVALID if it has a ninth `placed` line, two pumps in one place, a pump at a nozzle or at a place that no earlier line gives, or a pump that's called `pump`, `pump2`, or what a point or another pump is.
+- A request may have 8,192 bytes of UTF-8, 200 stretches, 100,000 feet of hose, heights within 30,000 feet and an id of 64 bytes. A pump that splits a stretch doesn't make it count as two. If a request's id is missing or too long, the reply's is `?`.
 - A reply is one datagram, which is often two or three times the request's size.
 - One address may send 16 KiB a second, in bursts of 128 KiB, and a packet counts as at least 256 bytes. Packets past that get no reply.
