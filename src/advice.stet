@@ -15,7 +15,7 @@ pub spec fn is_alone(plan: Plan, layout: Layout) -> Bool {
 
 pub fn advise(layout: Layout) -> Advice {
   claim if result is :approved(safe) { is_alone(safe.plan, layout) }
-  claim if result is :second_pump(safe) { adds_a_pump(layout, safe.plan) }
+  claim if result is :second_pump(safe) { adds_a_pump(layout, safe.plan.flow.layout) }
 
   // A refusal shows the least that one pump would have to do, and a hose or the pump can't take it.
   claim if result is :refused(plan) {

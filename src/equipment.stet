@@ -16,12 +16,15 @@ spec fn is_listed(tables: Tables, line: HoseLine) -> Bool {
 spec fn is_as_asked(tables: Tables, asked: Request, line: HoseLine, point: Point) -> Bool {
   feed = point.feed else return false
   point.name == line.to
+    and point.relay is none
     and point.elevation.least.units == 434 * line.height
     and point.elevation.most.units == 434 * line.height
     and feed.from == line.from
     and feed.length == line.length
+    and feed.offset == 0
+    and feed.slope.base == asked.height_of(line.from)
     and feed.slope.run == line.length
-    and asked.height_of(line.from) + feed.slope.rise == line.height
+    and feed.slope.base + feed.slope.rise == line.height
     and tables.hoses.get(line.kind) == feed.hose.value
     and match line.nozzle {
       some(listed) if listed.is_open =>
@@ -49,10 +52,12 @@ pub fn equip(tables: Tables, asked: Request) -> Layout {
   claim if succeeds {
     tables.pumps.get(asked.pump) == result.pump
       and tables.pumps.get(asked.spare) == result.spare
+      and result.twin is none
       and result.points.size == asked.hoses.size + 1
       and result.points[0] == Point { name: first_pump_name }
       and every index, line in asked.hoses {
         is_as_asked(tables, asked, line, result.points[index + 1])
+          and result.points[index + 1].number == index + 1
           and is_counted_on(asked, line, result.points[line.from], result.points[index + 1])
       }
   }
@@ -66,7 +71,8 @@ pub fn equip(tables: Tables, asked: Request) -> Layout {
       else => 0
     }
 
-    points.push(far_end(tables, asked, line, line_before) else fail unknown_names(tables, asked))
+    end = far_end(tables, asked, line, line_before) else fail unknown_names(tables, asked)
+    points.push(Point { ..end, number: points.size })
   }
 
   Layout(pump, spare, points)
@@ -79,7 +85,8 @@ fn far_end(tables: Tables, asked: Request, line: HoseLine, line_before: Length) 
   }
 
   hose = try tables.hoses.get(line.kind)
-  slope = Slope { rise: line.height - asked.height_of(line.from), run: line.length }
+  base = asked.height_of(line.from)
+  slope = Slope { base, rise: line.height - base, run: line.length }
   feed = Stretch {
     from: line.from,
     hose: Frozen.of(copy hose),

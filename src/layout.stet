@@ -1,16 +1,18 @@
 // A hose lay, with the tables' figures for all of its equipment.
 import ./tables { Hose, Nozzle, Pump }
-import ./units { Feet, Length, Psi, Run, psi_per_foot }
+import ./units { Feet, Height, Length, Psi, Run, psi_per_foot }
 
-// The ground gains `rise` feet of height for every `run` feet of hose.
-pub data Slope { rise: Feet, run: Run }
+// One of the request's stretches starts at the height `base`, and gains `rise` over its `run` feet.
+pub data Slope { base: Height, rise: Feet, run: Run }
 
 // `from` is the index of the point where it starts. A line of hose may run on through several
-// stretches, and `line_before` is how much of it comes before this one.
+// stretches, and `line_before` is how much of it comes before this one. Pumps may split one of the
+// request's stretches into several, and `offset` is how far along the slope this one starts.
 pub data Stretch {
   from: Size,
   hose: Frozen<Hose>,
   line_before: Length,
+  offset: Length = 0,
   length: Length,
   slope: Slope,
 }
@@ -25,39 +27,43 @@ pub fn Stretch.first_coupling(self) -> Length {
 // A stretch's lift is the pressure that its rise costs, which is negative downhill. For part of a
 // slope, it may lie between two thousandths of a psi. This is the lower of them.
 pub fn Stretch.least_lift(self) -> Psi {
-  claim is_lift_rounded_down(self, result.units)
+  claim is_lift_rounded_down(@slope, @length, result.units)
 
   Psi.units((psi_per_foot.units * @slope.rise * @length).floor_div(@slope.run))
 }
 
 // The higher of them.
 pub fn Stretch.most_lift(self) -> Psi {
-  claim is_lift_rounded_up(self, result.units)
+  claim is_lift_rounded_up(@slope, @length, result.units)
 
   Psi.units((psi_per_foot.units * @slope.rise * @length).ceil_div(@slope.run))
 }
 
 // `units` is in thousandths of a psi, and each foot of rise costs 434 of them.
-pub spec fn is_lift_rounded_down(stretch: Stretch, units: Int) -> Bool {
-  slope = stretch.slope
-  units * slope.run <= 434 * slope.rise * stretch.length < (units + 1) * slope.run
+pub spec fn is_lift_rounded_down(slope: Slope, length: Int, units: Int) -> Bool {
+  units * slope.run <= 434 * slope.rise * length < (units + 1) * slope.run
 }
 
-pub spec fn is_lift_rounded_up(stretch: Stretch, units: Int) -> Bool {
-  slope = stretch.slope
-  (units - 1) * slope.run < 434 * slope.rise * stretch.length <= units * slope.run
+pub spec fn is_lift_rounded_up(slope: Slope, length: Int, units: Int) -> Bool {
+  (units - 1) * slope.run < 434 * slope.rise * length <= units * slope.run
 }
 
 // A height above the first pump, as the pressure that it costs. It lies between these two, which
 // differ only partway along a slope.
 pub data Elevation { least: Psi = 0, most: Psi = 0 }
 
-// The first pump, a junction or a nozzle. A shut nozzle is just the end of its hose.
+// A pump other than the first.
+pub data Placed { name: Text, model: Pump }
+
+// The first pump, a junction, a nozzle, or a pump partway along a slope. A shut nozzle is just the
+// end of its hose.
 pub data Point {
   name: Text,
+  number: Size = 0,  // in the request, of this point or else of the one that its slope leads to
   elevation: Elevation = Elevation {},
   feed: Stretch? = none,
   open_nozzle: Nozzle? = none,
+  relay: Frozen<Placed>? = none,  // a pump in the line, which feeds every stretch that starts here
 }
 
 // The points form a tree. The first is the pump, and each of the others is fed from an earlier one.
@@ -71,6 +77,7 @@ pub type Layout {
   pub readonly pump: Pump,
   pub readonly spare: Pump,
   pub readonly points: List<Point>,
+  pub readonly twin: Frozen<Placed>? = none,  // a pump beside the first
 }
   claim is_tree(@points)
 
@@ -80,16 +87,56 @@ pub fn Layout.new(take pump: Pump, take spare: Pump, take points: List<Point>) -
   Layout { pump, spare, points }
 }
 
-// `split` is the same hose on the same ground as `whole`, with one more point, at the index `at`,
-// partway along the stretch that fed that index.
-pub spec fn is_split_of(whole: Layout, split: Layout, at: Int) -> Bool {
+// `after` is `before` with this pump beside the first, where there was none.
+pub spec fn adds_twin(before: Layout, after: Layout, pump: Placed) -> Bool {
+  after.pump == before.pump
+    and after.spare == before.spare
+    and after.points == before.points
+    and before.twin is none
+    and after.twin?.value == pump
+}
+
+pub fn Layout.with_twin(self, pump: Frozen<Placed>) -> Layout {
+  require @twin is none
+  claim adds_twin(self, result, pump.value)
+
+  Layout { ..self, twin: pump }
+}
+
+// `after` is `before` with this pump at the point `at`, where there was none.
+pub spec fn adds_relay(before: Layout, after: Layout, at: Int, pump: Placed) -> Bool {
+  after.pump == before.pump
+    and after.spare == before.spare
+    and after.twin == before.twin
+    and 0 <= at < before.points.size
+    and after.points.size == before.points.size
+    and after.points[at].relay?.value == pump
+    and before.points[at] == Point { ..after.points[at], relay: none }
+    and every each, point in before.points { each == at or after.points[each] == point }
+}
+
+pub fn Layout.with_relay(self, at: Size, pump: Frozen<Placed>) -> Layout {
+  require at < @points.size and @points[at].relay is none
+  claim adds_relay(self, result, at, pump.value)
+
+  var points = copy @points
+  points[at].relay = pump
+  Layout { pump: @pump, spare: @spare, points, twin: @twin }
+}
+
+// `split` is the same hose on the same ground as `whole`, with this pump at one more point. That
+// has the index `at`, and is partway along the stretch that fed that index.
+pub spec fn is_split_of(whole: Layout, split: Layout, at: Int, pump: Placed) -> Bool {
   split.pump == whole.pump
     and split.spare == whole.spare
+    and split.twin == whole.twin
     and 0 <= at < whole.points.size
     and split.points.size == whole.points.size + 1
     and every each in 0..at { split.points[each] == whole.points[each] }
     and are_parts_of(whole.points[at], split.points[at], split.points[at + 1], at)
-    and is_on_its_slope(split.points, at)
+    and is_on_its_slope(split.points[at])
+    and split.points[at].name == pump.name
+    and split.points[at].relay?.value == pump
     and every each in at + 1..whole.points.size {
       is_renumbered(whole.points[each], split.points[each + 1], at)
     }
@@ -104,21 +151,24 @@ spec fn are_parts_of(point: Point, middle: Point, end: Point, at: Int) -> Bool {
     and near.hose == feed.hose
     and far.hose == feed.hose
     and near.line_before == feed.line_before
-    and far.line_before == feed.line_before + near.length
+    and far.line_before == 0
+    and near.offset == feed.offset
+    and far.offset == feed.offset + near.length
     and near.length + far.length == feed.length
     and near.slope == feed.slope
     and far.slope == feed.slope
+    and middle.number == point.number
     and middle.open_nozzle is none
     and end == Point { ..point, feed: far }
 }
 
-// The point is higher than its stretch's start by that stretch's lift.
-spec fn is_on_its_slope(points: [Point], at: Int) -> Bool {
-  point = points.get(at) else return false
+// The point is higher than its slope's base by the lift of all the hose between them.
+spec fn is_on_its_slope(point: Point) -> Bool {
   feed = point.feed else return false
-  start = points.get(feed.from) else return false
-  is_lift_rounded_down(feed, point.elevation.least.units - start.elevation.least.units)
-    and is_lift_rounded_up(feed, point.elevation.most.units - start.elevation.most.units)
+  distance = feed.offset + feed.length
+  base = 434 * feed.slope.base
+  is_lift_rounded_down(feed.slope, distance, point.elevation.least.units - base)
+    and is_lift_rounded_up(feed.slope, distance, point.elevation.most.units - base)
 }
 
 spec fn is_renumbered(point: Point, moved: Point, at: Int) -> Bool {
@@ -128,12 +178,11 @@ spec fn is_renumbered(point: Point, moved: Point, at: Int) -> Bool {
     and moved == Point { ..point, feed: Stretch { ..feed, from: new_feed.from } }
 }
 
-// Adds a point `distance` along the stretch that feeds the point `at`. The new point takes the
-// index `at`.
-pub fn Layout.split(self, at: Size, distance: Length, name: Str) -> Layout {
+// Adds a pump `distance` along the stretch that feeds the point `at`. Its point takes the index
+// `at`, and the count of couplings starts again there.
+pub fn Layout.split(self, at: Size, distance: Length, pump: Frozen<Placed>) -> Layout {
   require at < @points.size and @points[at].feed is some(stretch) and distance < stretch.length
-  claim is_split_of(self, result, at)
-  claim result.points[at].name == name and result.points[at].feed?.length == distance
+  claim is_split_of(self, result, at, pump.value) and result.points[at].feed?.length == distance
 
   end = @points[at]
   feed = end.feed else panic("the point has a feed")
@@ -141,21 +190,21 @@ pub fn Layout.split(self, at: Size, distance: Length, name: Str) -> Layout {
   far = Stretch {
     ..feed,
     from: at,
-    line_before: feed.line_before + distance,
+    line_before: 0,
+    offset: feed.offset + distance,
     length: feed.length - distance,
   }
 
-  start = @points[feed.from].elevation
-  elevation = Elevation {
-    least: start.least + near.least_lift(),
-    most: start.most + near.most_lift(),
-  }
+  // It's measured from the slope's base, so that the order in which pumps are added doesn't matter.
+  climb = Stretch { ..feed, offset: 0, length: far.offset }
+  base = psi_per_foot * feed.slope.base
+  elevation = Elevation { least: base + climb.least_lift(), most: base + climb.most_lift() }
 
   var points = copy @points[..at]
-  points.push(Point { name, elevation, feed: near })
+  points.push(Point { name: pump.name, number: end.number, elevation, feed: near, relay: pump })
   points.push(Point { ..end, feed: far })
   for each in at + 1..@points.size { points.push(@points[each].renumbered(at)) }
-  Layout { pump: @pump, spare: @spare, points }
+  Layout { pump: @pump, spare: @spare, points, twin: @twin }
 }
 
 // This point, once another has been inserted at the index `at`.

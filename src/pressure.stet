@@ -41,7 +41,7 @@ pub fn Pumping.leaving(self, at: Size, arriving: Psi) -> Psi {
 pub fn flowing_drops(flow: Flow) -> List<Psi> {
   claim every at, point in flow.layout.points {
     if point.feed is some(feed) {
-      is_lift_rounded_up(feed, result[at].units - flow.friction[at].units)
+      is_lift_rounded_up(feed.slope, feed.length, result[at].units - flow.friction[at].units)
     }
   }
 
@@ -52,7 +52,9 @@ pub fn flowing_drops(flow: Flow) -> List<Psi> {
 // The same once they're all shut. The hoses are judged by it, so it's rounded down.
 pub fn standing_drops(layout: Layout) -> List<Psi> {
   claim every at, point in layout.points {
-    if point.feed is some(feed) { is_lift_rounded_down(feed, result[at].units) }
+    if point.feed is some(feed) {
+      is_lift_rounded_down(feed.slope, feed.length, result[at].units)
+    }
   }
 
   layout.points.map(point => point.feed?.least_lift() else 0)

@@ -4,7 +4,6 @@ import ./advice { Advice }
 import ./equipment { Unknown }
 import ./layout { Layout }
 import ./plan { Duty, Plan, Safe }
-import ./pressure { SecondPump }
 import ./request { Invalid, Request, second_pump_name }
 import ./units { round_down, round_up }
 
@@ -47,9 +46,9 @@ fn instructions(asked: Request, safe: Safe) -> Text {
 
 fn pump_lines(asked: Request, plan: Plan) -> Text {
   var text = "pump {asked.pump} {duty_fields(plan.first_duty())}\n"
-  if plan.pumping.second is some(second) and plan.second_duty() is some(duty) {
+  if plan.second_duty() is some(duty) {
     text.add("pump2 {asked.spare} {duty_fields(duty)}\n")
-    text.add("place {place(asked, plan.flow.layout, second)}\n")
+    text.add("place {place(asked, plan.flow.layout)}\n")
   }
 
   text
@@ -59,16 +58,17 @@ fn duty_fields(duty: Duty) -> Text {
   "set={duty.setting} gpm={duty.gpm} reserve={round_down(duty.safe_reserve())}"
 }
 
-fn place(asked: Request, layout: Layout, second: SecondPump) -> Text {
-  :relay(relay) = second else return "beside pump"
-  points = layout.points
-  point = points[relay.at]
+// Where the spare goes, on the request's own stretches.
+fn place(asked: Request, layout: Layout) -> Text {
+  point = layout.points.first_where(each => each.relay?.name == second_pump_name)
+    else return "beside pump"
 
-  // A point with this name splits a stretch, whose far end is the next point.
+  // A point with this name splits a stretch.
   if point.name == second_pump_name and point.feed is some(feed) {
-    ends = "{points[feed.from].name} {points[relay.at + 1].name}"
-    height = asked.height_along(asked.hoses[relay.at - 1], feed.length)
-    "between {ends} distance={feed.length} height={height}"
+    line = asked.hoses[point.number - 1]
+    distance = feed.offset + feed.length
+    height = asked.height_along(line, distance)
+    "between {asked.name_of(line.from)} {line.to} distance={distance} height={height}"
   } else {
     "at {point.name}"
   }

@@ -45,6 +45,10 @@ pub fn Request.height_of(self, point: Size) -> Height {
   if point == 0 { 0 } else { @hoses[point - 1].height }
 }
 
+pub fn Request.name_of(self, point: Size) -> Str {
+  if point == 0 { first_pump_name } else { @hoses[point - 1].to }
+}
+
 // The line runs on through this stretch's start, with no pump, wye or change of kind there.
 pub fn Request.runs_on(self, line: HoseLine) -> Bool {
   line.from > 0

@@ -2,7 +2,7 @@
 import json
 import ./equipment
 import ./flow { Flow }
-import ./layout { Layout }
+import ./layout { Layout, Placed }
 import ./request
 import ./tables { Tables }
 
@@ -16,6 +16,10 @@ pub fn layout_of(lines: [Str]) -> Layout {
   equipment.equip(sample_tables(), request.parse(lines.join("\n"))) catch _ {
     panic("a test's layout is valid")
   }
+}
+
+pub fn placed(name: Str, model: Str) -> Frozen<Placed> {
+  Frozen.of(Placed { name, model: sample_tables().pumps.get(model) else panic("no such pump") })
 }
 
 pub fn flow_of(lines: [Str]) -> Flow {

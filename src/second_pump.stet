@@ -1,6 +1,6 @@
 // Searches for a place for a second pump. The search only suggests plans: `Safe.of` decides.
 import ./flow { Flow }
-import ./layout { Layout, is_split_of }
+import ./layout { Layout, Placed, adds_relay, adds_twin, is_split_of }
 import ./one_pump { shortfall }
 import ./plan { Plan, Safe, need }
 import ./pressure { Pumping, Relay }
@@ -8,15 +8,13 @@ import ./request { second_pump_name }
 import ./units { Gpm, Psi, Setting, round_down, round_up }
 import ./weight { beyond_relay }
 
-// The plan adds a second pump to this layout, and changes nothing else.
-pub spec fn adds_a_pump(layout: Layout, plan: Plan) -> Bool {
-  match plan.pumping.second {
-    none => false
-    some(:beside(_)) => plan.flow.layout == layout
-    some(:relay(relay)) => is_coupling(plan.flow.layout, relay.at)
-      and (plan.flow.layout == layout
-        or (is_split_of(layout, plan.flow.layout, relay.at)
-          and plan.flow.layout.points[relay.at].name == second_pump_name))
+// `proposed` is the layout with the spare added, beside the first pump or at a coupling, and with
+// nothing else changed.
+pub spec fn adds_a_pump(layout: Layout, proposed: Layout) -> Bool {
+  spare = Placed { name: second_pump_name, model: layout.spare }
+  adds_twin(layout, proposed, spare) or any at in 0..layout.points.size {
+    (adds_relay(layout, proposed, at, spare) and is_coupling(layout, at))
+      or (is_split_of(layout, proposed, at, spare) and ends_at_coupling(proposed, at))
   }
 }
 
@@ -28,25 +26,28 @@ spec fn is_coupling(layout: Layout, at: Int) -> Bool {
   }
 }
 
+// The same for a point that the hose arrives at after a whole number of sections.
+spec fn ends_at_coupling(layout: Layout, at: Int) -> Bool {
+  layout.points.get(at)?.feed is some(feed)
+    and (feed.line_before + feed.length) % feed.hose.section_feet == 0
+}
+
 // Tries beside the first pump, and then at each coupling that water flows through, in the request's
 // order. Returns the safe plan with the widest margin, and of equals the first.
 pub fn best_plan(flow: Flow) -> Safe? {
-  claim if result is some(safe) { adds_a_pump(flow.layout, safe.plan) }
+  claim if result is some(safe) { adds_a_pump(flow.layout, safe.plan.flow.layout) }
 
+  spare = Frozen.of(Placed { name: second_pump_name, model: flow.layout.spare })
   var best: Safe? = none
-  keep_better(edit best, side_by_side_plan(flow))
+  keep_better(edit best, side_by_side_plan(flow_through(flow.layout.with_twin(spare))))
   for at, point in flow.layout.points {
-    invariant if best is some(safe) { adds_a_pump(flow.layout, safe.plan) }
+    invariant if best is some(safe) { adds_a_pump(flow.layout, safe.plan.flow.layout) }
 
     if flow.gpm[at] == 0 { continue }
     if point.feed is some(feed) {
       for distance in feed.first_coupling()..feed.length by feed.hose.section_feet {
-        split = Flow.through(flow.layout.split(at, distance, second_pump_name)) catch _ {
-          panic("a split changes no flow")
-        }
-
         prove (feed.line_before + distance) % feed.hose.section_feet == 0
-        try_relay(edit best, split, at)
+        try_relay(edit best, flow_through(flow.layout.split(at, distance, spare)), at)
       }
     }
 
@@ -54,10 +55,16 @@ pub fn best_plan(flow: Flow) -> Safe? {
       next.feed is some(leaving) and leaving.from == at and leaving.first_coupling() == 0
     })
 
-    if has_coupling { try_relay(edit best, flow, at) }
+    if has_coupling {
+      try_relay(edit best, flow_through(flow.layout.with_relay(at, spare)), at)
+    }
   }
 
   best
+}
+
+fn flow_through(take layout: Layout) -> Flow {
+  Flow.through(layout) catch _ { panic("a pump changes no flow") }
 }
 
 fn keep_better(edit best: Safe?, take candidate: Plan?) {
