@@ -17,14 +17,14 @@ pub type Plan {
 }
   claim are_pressures(@flow.layout, flowing_drops(@flow), @pumping, @flowing)
   claim are_pressures(@flow.layout, standing_drops(@flow.layout), @pumping, @standing)
-  claim are_tops(@flow.layout, @pumping.valve(), @tops)
+  claim are_tops(@flow.layout, @tops)
 
 pub fn Plan.new(take flow: Flow, pumping: Pumping) -> Plan {
   claim result.flow == old flow and result.pumping == pumping
 
   flowing = pressures(flow.layout, flowing_drops(flow), pumping)
   standing = pressures(flow.layout, standing_drops(flow.layout), pumping)
-  tops = water_tops(flow.layout, pumping.valve())
+  tops = water_tops(flow.layout)
   Plan { flow, pumping, flowing, standing, tops }
 }
 
@@ -53,7 +53,7 @@ pub spec fn hoses_hold(plan: Plan, psi: [Psi]) -> Bool {
 spec fn weighs_at_most(plan: Plan, feed: Stretch, at: Int, limit: Psi) -> Bool {
   points = plan.flow.layout.points
   0 <= at < points.size and feed.from < points.size and every source, point in points {
-    if bears_on(plan.flow.layout, plan.pumping.valve(), source, at) {
+    if bears_on(plan.flow.layout, source, at) {
       point.elevation.most.units - points[feed.from].elevation.least.units <= limit.units
         and point.elevation.most.units - points[at].elevation.least.units <= limit.units
     }

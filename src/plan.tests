@@ -1,3 +1,4 @@
+import ./layout { Placed }
 import ./samples { flow_of }
 
 // 10 gpm over a ridge or through a gully. Each stretch loses 25 psi, and is rated for 300.
@@ -47,7 +48,9 @@ test "a pump may give all that its table lists, but no more" {
 
 // The same plan with a relay at the middle, of the first pump's model.
 fn Plan.with_relay(self, setting: Size) -> Plan {
-  Plan(@flow, Pumping { ..@pumping, second: :relay(Relay { at: 1, setting }) })
+  relay = Frozen.of(Placed { name: "relay", model: @flow.layout.pump })
+  flow = Flow.through(@flow.layout.with_relay(1, relay)) catch _ { panic("no flow changes") }
+  Plan(flow, Pumping { ..@pumping, second: :relay(Relay { at: 1, setting }) })
 }
 
 test "a relay raises the pressure beyond it to its setting" {

@@ -12,11 +12,6 @@ pub type SecondPump = relay(Relay) | beside(share: Gpm)
 
 pub data Pumping { setting: Setting, second: SecondPump? = none }
 
-// The point of a second pump in the line, whose check valve keeps the water beyond it there.
-pub fn Pumping.valve(self) -> Size? {
-  if @second is some(:relay(relay)) { relay.at } else { none }
-}
-
 // The pressure that leaves a point. A relay raises it to its setting, but can't lower it.
 pub spec fn sent_on(pumping: Pumping, at: Int, arriving: Psi) -> Psi {
   match pumping.second {

@@ -6,7 +6,7 @@ import ./plan { Plan, Safe, need }
 import ./pressure { Pumping, Relay }
 import ./request { second_pump_name }
 import ./units { Gpm, Psi, Setting, round_down, round_up }
-import ./weight { beyond_relay }
+import ./weight { last_valves }
 
 // `proposed` is the layout with the spare added, beside the first pump or at a coupling, and with
 // nothing else changed.
@@ -98,8 +98,7 @@ fn side_by_side_plan(flow: Flow) -> Plan? {
 
 // Tries a relay at the point `at`, with its best settings.
 fn try_relay(edit best: Safe?, take flow: Flow, at: Size) {
-  claim best == old best
-    or (best is some(safe) and safe.plan.flow == old flow and safe.plan.pumping.valve() == at)
+  claim best == old best or (best is some(safe) and safe.plan.flow == old flow)
 
   first_capacity = flow.layout.pump.capacity_at(flow.gpm[0]) else return
   relay_capacity = flow.layout.spare.capacity_at(flow.gpm[at]) else return
@@ -130,8 +129,8 @@ fn needs(idle: Plan, relay_at: Size) -> (Setting, Psi) {
   layout = idle.flow.layout
   var first = max(0, round_up(layout.spare.min_intake_psi - idle.flowing[relay_at]))
   var outlet: Psi = 0
-  for at, is_beyond in beyond_relay(layout, relay_at) {
-    if not is_beyond {
+  for at, valve in last_valves(layout) {
+    if valve is none {
       first = max(first, shortfall(idle, at))
     } else if need(idle.flow, at) is some(least) {
       outlet = max(outlet, least + idle.flowing[relay_at] - idle.flowing[at])
