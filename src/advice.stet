@@ -10,7 +10,7 @@ pub type Advice = approved(Safe) | second_pump(Safe) | refused(Plan) | overflow(
 
 // The plan serves this layout with one pump.
 pub spec fn is_alone(plan: Plan, layout: Layout) -> Bool {
-  plan.flow.layout == layout and plan.pumping.second is none
+  plan.flow.layout == layout and plan.pumping.relays.is_empty()
 }
 
 pub fn advise(layout: Layout) -> Advice {

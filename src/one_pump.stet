@@ -32,7 +32,7 @@ pub spec fn would_serve(plan: Plan, at: Int, extra: Int) -> Bool {
 
 // The plan serves every nozzle with one pump, and wouldn't with one psi less.
 pub spec fn is_lowest(plan: Plan) -> Bool {
-  plan.pumping.second is none
+  plan.pumping.relays.is_empty()
     and serves_nozzles(plan)
     and (plan.pumping.setting == 0
       or any at in 0..plan.flowing.size { not would_serve(plan, at, -1) })
@@ -60,7 +60,7 @@ pub fn shortfall(plan: Plan, at: Size) -> Setting {
 
 // If any setting is safe, so is the lowest. So there's no need to try the others.
 pub proof fn lowest_is_safest(lowest: Plan, other: Safe) {
-  require is_lowest(lowest), other.plan.flow == lowest.flow, other.plan.pumping.second is none
+  require is_lowest(lowest), other.plan.flow == lowest.flow, other.plan.pumping.relays.is_empty()
   claim lowest.pumping.setting <= other.plan.pumping.setting
   claim hoses_hold(lowest, lowest.standing) and pumps_cope(lowest)
 
@@ -75,7 +75,7 @@ pub proof fn lowest_is_safest(lowest: Plan, other: Safe) {
 }
 
 proof fn plans_differ_by_setting(one: Plan, other: Plan, at: Int) {
-  require one.pumping.second is none, other.pumping.second is none
+  require one.pumping.relays.is_empty(), other.pumping.relays.is_empty()
   require one.flow == other.flow, 0 <= at < one.flowing.size
 
   spec gap = (other.pumping.setting - one.pumping.setting) * 1000

@@ -1,9 +1,7 @@
 // A layout with its pumps set, and the test of whether that's safe.
 import ./flow { Flow }
 import ./layout { Layout, Stretch }
-import ./pressure {
-  Pumping, Relay, are_pressures, flowing_drops, pressures, sent_on, standing_drops,
-}
+import ./pressure { Pumping, are_pressures, flowing_drops, pressures, sent_on, standing_drops }
 import ./tables { Pump }
 import ./units { Gpm, Psi, Setting, round_down }
 import ./weight { are_tops, bears_on, water_tops }
@@ -19,8 +17,8 @@ pub type Plan {
   claim are_pressures(@flow.layout, standing_drops(@flow.layout), @pumping, @standing)
   claim are_tops(@flow.layout, @tops)
 
-pub fn Plan.new(take flow: Flow, pumping: Pumping) -> Plan {
-  claim result.flow == old flow and result.pumping == pumping
+pub fn Plan.new(take flow: Flow, take pumping: Pumping) -> Plan {
+  claim result.flow == old flow and result.pumping == old pumping
 
   flowing = pressures(flow.layout, flowing_drops(flow), pumping)
   standing = pressures(flow.layout, standing_drops(flow.layout), pumping)
@@ -64,24 +62,33 @@ pub spec fn can_add(pump: Pump, gpm: Gpm, from: Psi, to: Psi) -> Bool {
   pump.capacity_at(gpm) is some(most) and to - from <= most
 }
 
-// Each pump is within its table, and a relay gets the pressure that its intake needs.
+// Each pump that water flows through is within its table.
 pub spec fn pumps_cope(plan: Plan) -> Bool {
   layout = plan.flow.layout
   gpm = plan.flow.gpm
-  match plan.pumping.second {
-    none => can_add(layout.pump, gpm[0], 0, plan.flowing[0])
-    some(:beside(share)) => 0 < share < gpm[0]
-      and can_add(layout.pump, gpm[0] - share, 0, plan.flowing[0])
-      and can_add(layout.spare, share, 0, plan.flowing[0])
-    some(:relay(Relay { at, .. })) => at < gpm.size
-      and can_add(layout.pump, gpm[0], 0, plan.flowing[0])
-      and can_add(
-        layout.spare,
-        gpm[at],
-        plan.flowing[at],
-        sent_on(plan.pumping, at, plan.flowing[at]),
-      )
-      and plan.flowing[at] >= layout.spare.min_intake_psi
+  share = plan.pumping.share
+  feeds_pumps(plan)
+    and can_add(layout.pump, gpm[0] - share, 0, plan.flowing[0])
+    and (share == 0
+      or (0 < share < gpm[0]
+        and layout.twin is some(twin)
+        and can_add(twin.model, share, 0, plan.flowing[0])))
+    and every at, point in layout.points {
+      if point.relay is some(relay) and gpm[at] > 0 {
+        can_add(relay.model, gpm[at], plan.flowing[at], sent_on(plan.pumping, at, plan.flowing[at]))
+      }
+    }
+}
+
+// Each pump in the line that water flows through gets the pressure that its intake needs, and
+// nothing else in the line adds any.
+pub spec fn feeds_pumps(plan: Plan) -> Bool {
+  every at, point in plan.flow.layout.points {
+    if point.relay is some(relay) and plan.flow.gpm[at] > 0 {
+      plan.flowing[at] >= relay.model.min_intake_psi
+    } else {
+      plan.pumping.relay_setting(at) == 0
+    }
   }
 }
 
@@ -109,15 +116,10 @@ spec fn are_possible(layout: Layout, drops: [Psi]) -> Bool {
   }
 }
 
-// The pumps are where the plan puts them, but either may be turned down. One that has stopped is
-// at 0, and still lets water through.
+// Any of the pumps may be turned down. One that has stopped is at 0, and still lets water through.
 spec fn is_turned_down(planned: Pumping, now: Pumping) -> Bool {
   now.setting <= planned.setting
-    and if now.second is some(:relay(relay)) {
-      planned.second is some(:relay(full)) and relay.at == full.at and relay.setting <= full.setting
-    } else {
-      true
-    }
+    and every at, setting in now.relays { setting <= planned.relay_setting(at) }
 }
 
 // Whichever nozzles the crew shuts or opens, and so whatever the friction becomes, and whichever
@@ -209,7 +211,7 @@ pub fn Duty.reserve(self) -> Psi? {
 pub fn Duty.safe_reserve(self) -> Psi { @reserve() else panic("the pumps of a safe plan cope") }
 
 pub fn Plan.first_duty(self) -> Duty {
-  gpm = if @pumping.second is some(:beside(share)) { @flow.gpm[0] - share } else { @flow.gpm[0] }
+  gpm = @flow.gpm[0] - @pumping.share
   Duty {
     setting: @pumping.setting,
     gpm,
@@ -218,30 +220,52 @@ pub fn Plan.first_duty(self) -> Duty {
   }
 }
 
-pub fn Plan.second_duty(self) -> Duty? {
-  (setting, gpm, added) = match try @pumping.second {
-    :beside(share) => (@pumping.setting, share, @flowing[0])
-    :relay(Relay { at, setting: outlet }) =>
-      (outlet, @flow.gpm[at], @pumping.leaving(at, @flowing[at]) - @flowing[at])
-  }
+// None if there's no pump beside the first.
+fn Plan.twin_duty(self) -> Duty? {
+  twin = try @flow.layout.twin
+  gpm = @pumping.share
+  setting = if gpm == 0 { 0 } else { @pumping.setting }
+  Duty { setting, gpm, added: Psi(setting), capacity: twin.model.capacity_at(gpm) }
+}
 
-  Duty { setting, gpm, added, capacity: @flow.layout.spare.capacity_at(gpm) }
+// None if there's no pump in the line at this point.
+fn Plan.relay_duty(self, at: Size) -> Duty? {
+  relay = try @flow.layout.points[at].relay
+  Duty {
+    setting: @pumping.relay_setting(at),
+    gpm: @flow.gpm[at],
+    added: @pumping.leaving(at, @flowing[at]) - @flowing[at],
+    capacity: relay.model.capacity_at(@flow.gpm[at]),
+  }
+}
+
+// None if there's no placed pump or spare of this name.
+pub fn Plan.duty_of(self, name: Str) -> Duty? {
+  if @flow.layout.twin?.name == name { return @twin_duty() }
+  @relay_duty(try @flow.layout.points.find_where(point => point.relay?.name == name))
 }
 
 fn Plan.starves_a_pump(self) -> Bool {
-  match @pumping.second {
-    none => false
-    some(:beside(share)) => not (0 < share < @flow.gpm[0])
-    some(:relay(relay)) => @flowing[relay.at] < @flow.layout.spare.min_intake_psi
+  claim result == not feeds_pumps(self)
+
+  any at, point in @flow.layout.points {
+    match point.relay {
+      some(relay) if @flow.gpm[at] > 0 => @flowing[at] < relay.model.min_intake_psi
+      else => @pumping.relay_setting(at) != 0
+    }
   }
 }
 
 fn Plan.overworks_a_pump(self) -> Bool {
   claim result == not pumps_cope(self)
 
-  @first_duty().reserve() is none
-    or (@second_duty() is some(duty) and duty.reserve() is none)
-    or @starves_a_pump()
+  share = @pumping.share
+  @starves_a_pump()
+    or @first_duty().reserve() is none
+    or (share != 0 and not (0 < share < @flow.gpm[0] and @twin_duty()?.reserve() is not none))
+    or any at, gpm in @flow.gpm {
+      gpm > 0 and @relay_duty(at) is some(duty) and duty.reserve() is none
+    }
 }
 
 // How much more than its rated pressure the open nozzle at a point gets, which the crew gates off.
@@ -308,8 +332,9 @@ pub fn Plan.headroom(self, at_most: Psi) -> Psi {
 // The whole psi to spare, in whichever pump or hose is nearest its limit.
 pub fn Safe.margin(self) -> Int {
   var least = @plan.first_duty().safe_reserve()
-  if @plan.second_duty() is some(duty) { least = min(least, duty.safe_reserve()) }
+  if @plan.twin_duty() is some(duty) { least = min(least, duty.safe_reserve()) }
   for at, point in @plan.flow.layout.points {
+    if @plan.relay_duty(at) is some(duty) { least = min(least, duty.safe_reserve()) }
     if point.feed is some(feed) { least = min(least, @plan.hose_margin(feed, at)) }
   }
 

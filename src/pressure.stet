@@ -3,32 +3,24 @@ import ./flow { Flow }
 import ./layout { Layout, Point, is_lift_rounded_down, is_lift_rounded_up }
 import ./units { Gpm, Psi, Setting }
 
-// A second pump in the line, at the point `at`. It feeds all the stretches that start there.
-pub data Relay { at: Size, setting: Setting }
+// How the pumps are run. One beside the first draws from the same water at the same setting, and
+// takes `share` of the flow. `relays` has the setting of the pump in the line at each point.
+pub data Pumping { setting: Setting, share: Gpm = 0, relays: List<Setting> = [] }
 
-// A pump beside the first draws from the same water at the same setting, and takes `share` of the
-// flow.
-pub type SecondPump = relay(Relay) | beside(share: Gpm)
-
-pub data Pumping { setting: Setting, second: SecondPump? = none }
+// It's 0 where there's no pump in the line, or one that adds nothing.
+pub fn Pumping.relay_setting(self, at: Int) -> Setting { @relays.get(at) else 0 }
 
 // The pressure that leaves a point. A relay raises it to its setting, but can't lower it.
 pub spec fn sent_on(pumping: Pumping, at: Int, arriving: Psi) -> Psi {
-  match pumping.second {
-    some(:relay(relay)) if relay.at == at and arriving.units < relay.setting * 1000 =>
-      Psi.units(relay.setting * 1000)
-    else => arriving
-  }
+  setting = pumping.relay_setting(at)
+  if setting > 0 and arriving.units < setting * 1000 { Psi.units(setting * 1000) } else { arriving }
 }
 
 pub fn Pumping.leaving(self, at: Size, arriving: Psi) -> Psi {
   claim result == sent_on(self, at, arriving)
 
-  if @second is some(:relay(relay)) and relay.at == at {
-    max(arriving, Psi(relay.setting))
-  } else {
-    arriving
-  }
+  setting = @relay_setting(at)
+  if setting > 0 { max(arriving, Psi(setting)) } else { arriving }
 }
 
 // What the stretch that feeds each point takes from the pressure, while the open nozzles flow. The
@@ -94,7 +86,7 @@ pub proof fn setting_shifts_all(
   at: Int,
 ) {
   require are_pressures(layout, drops, one, one_psi), are_pressures(layout, drops, other, other_psi)
-  require one.second is none, other.second is none, 0 <= at < layout.points.size
+  require one.relays.is_empty(), other.relays.is_empty(), 0 <= at < layout.points.size
   decreases at
   claim other_psi[at].units - one_psi[at].units == (other.setting - one.setting) * 1000
 

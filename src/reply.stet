@@ -46,7 +46,7 @@ fn instructions(asked: Request, safe: Safe) -> Text {
 
 fn pump_lines(asked: Request, plan: Plan) -> Text {
   var text = "pump {asked.pump} {duty_fields(plan.first_duty())}\n"
-  if plan.second_duty() is some(duty) {
+  if plan.duty_of(second_pump_name) is some(duty) {
     text.add("pump2 {asked.spare} {duty_fields(duty)}\n")
     text.add("place {place(asked, plan.flow.layout)}\n")
   }

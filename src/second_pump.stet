@@ -3,7 +3,7 @@ import ./flow { Flow }
 import ./layout { Layout, Placed, adds_relay, adds_twin, is_split_of }
 import ./one_pump { shortfall }
 import ./plan { Plan, Safe, need }
-import ./pressure { Pumping, Relay }
+import ./pressure { Pumping }
 import ./request { second_pump_name }
 import ./units { Gpm, Psi, Setting, round_down, round_up }
 import ./weight { last_valves }
@@ -78,9 +78,7 @@ fn keep_better(edit best: Safe?, take candidate: Plan?) {
 // Shares the flow so that the harder-worked pump has the most to spare. None if every way of
 // sharing it is past a pump's table.
 fn side_by_side_plan(flow: Flow) -> Plan? {
-  claim if result is some(plan) {
-    plan.flow == flow and plan.pumping.second is some(:beside(_))
-  }
+  claim if result is some(plan) { plan.flow == flow }
 
   demand = flow.gpm[0]
   var best: (Gpm, Psi)? = none
@@ -93,7 +91,7 @@ fn side_by_side_plan(flow: Flow) -> Plan? {
   }
 
   (best_share, _) = try best
-  Plan(flow, Pumping { ..one_pump.lowest_plan(flow).pumping, second: :beside(best_share) })
+  Plan(flow, Pumping { ..one_pump.lowest_plan(flow).pumping, share: best_share })
 }
 
 // Tries a relay at the point `at`, with its best settings.
@@ -104,21 +102,22 @@ fn try_relay(edit best: Safe?, take flow: Flow, at: Size) {
   relay_capacity = flow.layout.spare.capacity_at(flow.gpm[at]) else return
   idle = Plan(flow, Pumping { setting: 0 })
   (lowest, outlet_need) = needs(idle, at)
-  relay = Relay { at, setting: round_up(outlet_need) }
+  var relays: List<Setting> = List.filled(flow.gpm.size, 0)
+  relays[at] = round_up(outlet_need)
 
   // Below `floor` the first pump leaves the relay too much to add, and above `ceiling` it overworks
   // itself or a hose. Halfway between, both have the same to spare.
-  floor = relay.setting - round_down(idle.flowing[at] + relay_capacity)
+  floor = relays[at] - round_down(idle.flowing[at] + relay_capacity)
   ceiling = round_down(idle.headroom(first_capacity))
   setting = max(lowest, (floor + ceiling).floor_div(2))
-  keep_better(edit best, Plan(flow, Pumping { setting, second: :relay(relay) }))
+  keep_better(edit best, Plan(flow, Pumping { setting, relays }))
 
   // If the first pump can serve every nozzle, the relay is only there for its valve. It then
   // needn't add even the fraction of a psi by which its setting was rounded up.
   unaided = max(lowest, round_up(outlet_need - idle.flowing[at]))
   if unaided <= ceiling {
-    valve = Relay { at, setting: round_down(outlet_need) }
-    keep_better(edit best, Plan(idle.flow, Pumping { setting: unaided, second: :relay(valve) }))
+    relays[at] = round_down(outlet_need)
+    keep_better(edit best, Plan(idle.flow, Pumping { setting: unaided, relays }))
   }
 }
 
