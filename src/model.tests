@@ -203,15 +203,16 @@ fn Hill.places(self) -> List<Place> {
   places
 }
 
-// The first place with the widest margin, and that margin in whole psi.
-fn Hill.best_place(self) -> (Place, Int)? {
-  var best: (Place, Int)? = none
+// The first place with the widest margin, its lowest such settings, and that margin in whole psi.
+fn Hill.best_setup(self) -> (Setup, Int)? {
+  var best: (Setup, Int)? = none
   for place in @places() {
     var gauges = @blank_gauges(place)
     for first in 0..=highest_rating {
       for second in 0..=highest_rating {
-        margin = down(@trial(Setup { place, first, second }, edit gauges))
-        if margin > (best?.1 else -1) { best = (place, margin) }
+        setup = Setup { place, first, second }
+        margin = down(@trial(setup, edit gauges))
+        if margin > (best?.1 else -1) { best = (setup, margin) }
       }
     }
   }
@@ -408,12 +409,8 @@ fn check_figures(hill: Hill, reply: Reply) -> (Setup, Int)? {
     :nowhere | :beside(_) =>
       expect setup.first == 0 or not hill.is_safe(Setup { ..setup, first: setup.first - 1 })
     :at(_) | :along(_, _) => {
-      // Where the water that arrives is enough, the need may be rounded down, if that gains margin.
       need = hill.outlet_need(setup, gauges)
-      if setup.second != up(need) {
-        expect setup.second == down(need) and gauges.intake.flowing >= need
-        expect down(hill.trial(Setup { ..setup, second: up(need) }, edit gauges)) < down(margin)
-      }
+      expect setup.second == if gauges.intake.flowing >= need { 0 } else { up(need) }
     }
   }
 
@@ -426,7 +423,7 @@ fn compare_with_model(hill: Hill) -> Text {
   reply = ask(hill)
   lone_setting = hill.lowest_lone_setting()
   (setup, margin) = check_figures(hill, reply) else {
-    expect lone_setting is none and hill.best_place() is none
+    expect lone_setting is none and hill.best_setup() is none
     return reply.lines[reply.lines.size - 1].cut(' ').0
   }
 
@@ -435,11 +432,11 @@ fn compare_with_model(hill: Hill) -> Text {
     return "approved"
   }
 
-  (place, widest) = hill.best_place() else panic("the reply's place is among the model's")
-  expect lone_setting is none and margin == widest
+  (best, widest) = hill.best_setup() else panic("the reply's place is among the model's")
+  expect lone_setting is none and margin == widest and setup.first == best.first
 
   // Several ways of sharing the flow may be as good as each other.
-  expect setup.place == place or (setup.place is :beside(_) and place is :beside(_))
+  expect setup == best or (setup.place is :beside(_) and best.place is :beside(_))
   reply.line("place").words().list()[1]
 }
 

@@ -316,21 +316,29 @@ pub fn Plan.weakest_nozzle(self) -> Size? {
   weakest?.0
 }
 
-// How much more the pumps could put in every hose, or `at_most` if that's less. The water above a
-// hose takes none of this room, since its weight doesn't add to their pressure.
-pub fn Plan.headroom(self, at_most: Psi) -> Psi {
-  var least = at_most
-  for at, point in @flow.layout.points {
-    if point.feed is some(feed) {
-      least = min(least, feed.hose.rated_psi - @pumped_peak(feed, at))
+// Every pump and every hose has at least `margin` whole psi to spare.
+pub spec fn leaves(plan: Plan, margin: Int) -> Bool {
+  has_reserve(plan.first_duty(), margin)
+    and has_reserve(plan.twin_duty(), margin)
+    and every at, point in plan.flow.layout.points {
+      has_reserve(plan.relay_duty(at), margin)
+        and if point.feed is some(feed) {
+          plan.hose_margin(feed, at).units >= margin * 1000
+        } else {
+          true
+        }
     }
-  }
+}
 
-  least
+spec fn has_reserve(duty: Duty?, margin: Int) -> Bool {
+  asked = duty else return true
+  asked.capacity is some(most) and most.units - asked.added.units >= margin * 1000
 }
 
 // The whole psi to spare, in whichever pump or hose is nearest its limit.
 pub fn Safe.margin(self) -> Int {
+  claim every margin: Int { leaves(@plan, margin) == (margin <= result) }
+
   var least = @plan.first_duty().safe_reserve()
   if @plan.twin_duty() is some(duty) { least = min(least, duty.safe_reserve()) }
   for at, point in @plan.flow.layout.points {

@@ -74,23 +74,3 @@ pub fn pressures(layout: Layout, drops: [Psi], pumping: Pumping) -> List<Psi> {
 
   psi
 }
-
-// Turning a lone pump up or down moves the pressure by the same amount everywhere.
-pub proof fn setting_shifts_all(
-  layout: Layout,
-  drops: [Psi],
-  one: Pumping,
-  one_psi: [Psi],
-  other: Pumping,
-  other_psi: [Psi],
-  at: Int,
-) {
-  require are_pressures(layout, drops, one, one_psi), are_pressures(layout, drops, other, other_psi)
-  require one.relays.is_empty(), other.relays.is_empty(), 0 <= at < layout.points.size
-  decreases at
-  claim other_psi[at].units - one_psi[at].units == (other.setting - one.setting) * 1000
-
-  if layout.points[at].feed is some(feed) {
-    setting_shifts_all(layout, drops, one, one_psi, other, other_psi, feed.from)
-  }
-}

@@ -1,0 +1,26 @@
+import ./samples { layout_of, placed }
+
+fn share_of(first: Str, twin: Str, nozzles: [Str]) -> Gpm {
+  var lines: List<Text> = ["PLAN 1 {first}"]
+  for at, model in nozzles {
+    lines += ["hose pump {at} 2.5 100 0", "nozzle {at} {model} open"]
+  }
+
+  layout = layout_of(lines.map(line => line[..])).with_twin(placed("twin", twin))
+  best_share(Flow.through(layout) catch _ { panic("the flows are within the tables") })
+}
+
+test "two pumps of a kind halve the flow, and an odd gpm goes to the first" {
+  expect share_of("portable", "portable", ["fog-60"]) == 30
+  expect share_of("portable", "portable", ["mop-5"]) == 2
+}
+
+test "a weak pump beside a strong one takes nothing, and a strong one never takes all" {
+  expect share_of("portable", "mini", ["tip-10"]) == 0
+  expect share_of("mini", "portable", ["tip-10"]) == 9
+}
+
+test "a flow that's past both tables together isn't shared" {
+  expect share_of("mini", "mini", ["fog-60", "fog-20", "fog-20"]) == 50
+  expect share_of("mini", "mini", ["fog-60", "fog-60"]) == 0
+}
