@@ -3,11 +3,13 @@
 //     PLAN ID PUMP [SPARE]
 //     hose FROM TO KIND LENGTH HEIGHT
 //     nozzle POINT MODEL open|shut
+//     placed NAME MODEL PLACE
 import ./units { Height, Length, Run, max_height, max_total_length }
 
 const max_packet_size = 8192
 const max_id_size = 64
 const max_stretches = 200
+pub const max_placed = 8
 const byte_order_mark = "\u{feff}"
 
 pub const first_pump_name = "pump"
@@ -26,10 +28,17 @@ pub data HoseLine {
   nozzle: NozzleLine? = none,
 }
 
+// Where a pump stands. `between` is `distance` feet along the stretch that leads to the point `to`.
+pub type Place = beside | at(point: Size) | between(to: Size, distance: Length)
+
+// A pump that's already in place, other than the first.
+pub data PlacedLine { name: Text, model: Text, place: Place }
+
 pub type Request {
   pub readonly pump: Text,
   pub readonly spare: Text,
   pub readonly hoses: List<HoseLine> = [],
+  pub readonly placed: List<PlacedLine> = [],
 }
   // Each stretch starts at an earlier point, so they form a tree with the pump at its root.
   claim every index, hose in @hoses { hose.from <= index }
@@ -40,6 +49,25 @@ pub type Request {
       and hose.to != second_pump_name
       and every earlier in 0..index { @hoses[earlier].to != hose.to }
   }
+
+  // The same goes for the placed pumps, and each has a place of its own.
+  claim @placed.size <= max_placed and every index, pump in @placed {
+    pump.name != first_pump_name
+      and pump.name != second_pump_name
+      and (every hose in @hoses { hose.to != pump.name })
+      and is_among(@hoses, pump.place)
+      and every earlier in 0..index {
+        @placed[earlier].name != pump.name and @placed[earlier].place != pump.place
+      }
+  }
+
+spec fn is_among(hoses: [HoseLine], place: Place) -> Bool {
+  match place {
+    :beside => true
+    :at(point) => point <= hoses.size
+    :between(to, distance) => 1 <= to <= hoses.size and distance < hoses[to - 1].length
+  }
+}
 
 pub fn Request.height_of(self, point: Size) -> Height {
   if point == 0 { 0 } else { @hoses[point - 1].height }
@@ -102,8 +130,14 @@ spec fn is_whole(hoses: [HoseLine]) -> Bool {
   }) and any hose in hoses { hose.nozzle is some(nozzle) and nozzle.is_open }
 }
 
+spec fn has_pump_at_nozzle(request: Request) -> Bool {
+  any pump in request.placed {
+    pump.place is :at(point) and request.hoses.get(point - 1)?.nozzle is not none
+  }
+}
+
 pub fn parse(packet: [u8]) -> Request {
-  claim if succeeds { is_whole(result.hoses) }
+  claim if succeeds { is_whole(result.hoses) and not has_pump_at_nozzle(result) }
 
   if packet.size > max_packet_size {
     fail Invalid { reason: "the packet is over {max_packet_size} bytes" }
@@ -144,6 +178,13 @@ fn Request.add_line(edit self, line: Str) {
     ["nozzle", point, model, "open"] => @add_nozzle(point, NozzleLine { model, is_open: true })
     ["nozzle", point, model, "shut"] => @add_nozzle(point, NozzleLine { model, is_open: false })
     ["nozzle", ..] => fail Invalid { reason: "expected nozzle POINT MODEL open|shut" }
+    ["placed", name, model, "beside", "pump"] => @add_placed(name, model, :beside)
+    ["placed", name, model, "at", point] => @add_placed(name, model, :at(@point_named(point)))
+    ["placed", name, model, "between", from, to, distance] =>
+      @add_placed(name, model, @place_between(from, to, distance))
+    ["placed", ..] => fail Invalid {
+      reason: "expected placed NAME MODEL, and beside pump, at POINT or between FROM TO distance=D",
+    }
     else => fail Invalid { reason: "expected hose or nozzle" }
   }
 }
@@ -163,13 +204,23 @@ fn Request.hose_ending_at(self, name: Str) -> Size {
     else fail Invalid { reason: "no earlier hose ends at {name}" }
 }
 
+fn Request.point_named(self, name: Str) -> Size {
+  if name == first_pump_name { 0 } else { @hose_ending_at(name) + 1 }
+}
+
+fn Request.check_unused(self, name: Str) {
+  if name == first_pump_name
+      or name == second_pump_name
+      or @hoses.any(hose => hose.to == name)
+      or @placed.any(pump => pump.name == name) {
+    fail Invalid { reason: "the name {name} is taken" }
+  }
+}
+
 fn Request.add_hose(edit self, start: Str, to: Str, kind: Str, length_word: Str, height_word: Str) {
   if @hoses.size >= max_stretches { fail Invalid { reason: "over {max_stretches} stretches" } }
-  from = if start == first_pump_name { 0 } else { @hose_ending_at(start) + 1 }
-  if to == first_pump_name or to == second_pump_name or @hoses.any(hose => hose.to == to) {
-    fail Invalid { reason: "the name {to} is taken" }
-  }
-
+  from = @point_named(start)
+  @check_unused(to)
   length = parse_length(length_word)
   height = parse_height(height_word)
   rise = (height - @height_of(from)).abs()
@@ -186,10 +237,34 @@ fn Request.add_nozzle(edit self, point: Str, take nozzle: NozzleLine) {
   @hoses[index].nozzle = nozzle
 }
 
+fn Request.place_between(self, from: Str, to: Str, distance_word: Str) -> Place {
+  index = @hose_ending_at(to)
+  hose = @hoses[index]
+  if @name_of(hose.from) != from { fail Invalid { reason: "no hose goes from {from} to {to}" } }
+  if distance_word.strip_prefix("distance=")?.to_int() is some(feet) and 0 <= feet < hose.length {
+    return :between(index + 1, feet)
+  }
+
+  fail Invalid { reason: "expected distance=D, where D is 0 to {hose.length - 1} whole feet" }
+}
+
+fn Request.add_placed(edit self, name: Str, model: Str, place: Place) {
+  if @placed.size >= max_placed { fail Invalid { reason: "over {max_placed} placed pumps" } }
+  @check_unused(name)
+  if @placed.first_where(pump => pump.place == place) is some(other) {
+    fail Invalid { reason: "{other.name} is already in that place" }
+  }
+
+  @placed.push(PlacedLine { name, model, place })
+}
+
 // Checks what no single line shows. A hose that leads nowhere is likelier to have lost its nozzle's
 // line than to be capped, and leaving out that flow would approve too low a setting.
 fn Request.check_whole(self) {
-  claim succeeds == (is_whole(@hoses) and @hoses.sum(hose => hose.length) <= max_total_length)
+  claim succeeds
+    == (is_whole(@hoses)
+      and not has_pump_at_nozzle(self)
+      and @hoses.sum(hose => hose.length) <= max_total_length)
 
   if @hoses.sum(hose => hose.length) > max_total_length {
     fail Invalid { reason: "over {max_total_length} feet of hose" }
@@ -203,6 +278,12 @@ fn Request.check_whole(self) {
     }
 
     if not goes_on and not has_nozzle { fail Invalid { reason: "{hose.to} has no nozzle" } }
+  }
+
+  for pump in @placed {
+    if pump.place is :at(point) and point > 0 and @hoses[point - 1].nozzle is not none {
+      fail Invalid { reason: "{pump.name} is at the nozzle at {@name_of(point)}" }
+    }
   }
 
   if not @hoses.any(hose => hose.nozzle?.is_open == true) {

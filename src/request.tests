@@ -77,3 +77,67 @@ test "a request may reach each limit, but not pass it" {
   expect complaint(chain(1, 100).pad_end(8192)) is none
   expect complaint(chain(1, 100).pad_end(8193)) == "the packet is over 8192 bytes"
 }
+
+const two_stretches = "PLAN 6 portable mini\nhose pump road 1.5 1000 200\n"
+  + "hose road top 1.5 4000 1200\nnozzle top fog-20 open\n"
+
+test "placed pumps are read in their order, and a point and 0 feet from it are two places" {
+  request = parse(
+    two_stretches
+      + "placed a mini between road top distance=3999\nplaced b engine beside pump\n"
+      + "placed c mini at road\nplaced d mini between road top distance=0\nplaced e mini at pump"
+  )
+  expect request.placed == [
+    PlacedLine { name: "a", model: "mini", place: :between(2, 3999) },
+    PlacedLine { name: "b", model: "engine", place: :beside },
+    PlacedLine { name: "c", model: "mini", place: :at(1) },
+    PlacedLine { name: "d", model: "mini", place: :between(2, 0) },
+    PlacedLine { name: "e", model: "mini", place: :at(0) },
+  ]
+}
+
+test "a bad placed line is refused by its number" {
+  bad_form = "expected placed NAME MODEL, and beside pump, at POINT or between FROM TO distance=D"
+  bad_distance = "expected distance=D, where D is 0 to 999 whole feet"
+  (line, reason) = each(
+    ("placed x mini", bad_form),
+    ("placed x mini beside road", bad_form),
+    ("placed x mini between pump road distance=500 height=100", bad_form),
+    ("placed x mini at creek", "no earlier hose ends at creek"),
+    ("placed x mini at low", "no earlier hose ends at low"),
+    ("placed x mini between pump top distance=500", "no hose goes from pump to top"),
+    ("placed x mini between pump road distance=1000", bad_distance),
+    ("placed x mini between pump road distance=-1", bad_distance),
+    ("placed x mini between pump road distance=0.5", bad_distance),
+    ("placed x mini between pump road 500", bad_distance),
+    ("placed pump mini at road", "the name pump is taken"),
+    ("placed pump2 mini at road", "the name pump2 is taken"),
+    ("placed top mini at road", "the name top is taken"),
+    ("placed low mini at road", "the name low is taken"),
+    ("hose road low 1 100 200", "the name low is taken"),
+    ("hose low b 1 100 200", "no earlier hose ends at low"),
+  )
+  expect complaint("{two_stretches}placed low mini between road top distance=7\n{line}")
+    == "line 6: {reason}"
+}
+
+test "two pumps can't be in one place" {
+  place = each("beside pump", "at pump", "at road", "between road top distance=7")
+  expect complaint("{two_stretches}placed a mini {place}\nplaced b engine {place}")
+    == "line 6: a is already in that place"
+}
+
+test "a placed line comes after its place's hose, and a pump can't be at a nozzle" {
+  (hose, pump) = ("hose pump a 1 100 0\n", "placed x mini at a\n")
+  nozzle = "nozzle a tip-10 {each("open", "shut")}\n"
+  expect complaint("PLAN 7 mini\n{pump}{hose}{nozzle}") == "line 2: no earlier hose ends at a"
+  expect complaint("PLAN 7 mini\n{hose}{pump}{nozzle}") == "x is at the nozzle at a"
+  expect complaint("PLAN 7 mini\n{hose}{nozzle}{pump}") == "x is at the nozzle at a"
+}
+
+test "a request may have eight placed pumps, but not nine" {
+  var packet = chain(200, 1)
+  for point in 1..=8 { packet.add("placed p{point} mini at {point}\n") }
+  expect complaint(packet) is none
+  expect complaint(packet + "placed twin mini beside pump") == "line 211: over 8 placed pumps"
+}
