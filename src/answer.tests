@@ -1,11 +1,6 @@
 // Whole requests and their replies, with the sample tables.
 import json
-import ./samples { sample_tables }
-
-fn reply_to(lines: [Str]) -> List<Text> {
-  text = answer(sample_tables(), lines.join("\n")) else panic("a request gets a reply")
-  text.lines().map(line => "{line}")
-}
+import ./samples { reply_to, sample_tables }
 
 test "all the equipment that the tables lack is named once, even if it wouldn't be used" {
   expect reply_to([

@@ -1,6 +1,7 @@
 // Looks a request's equipment up in the tables, by its exact names.
-import ./layout { Elevation, Layout, Point, Slope, Stretch }
-import ./request { HoseLine, Request, first_pump_name }
+import ./layout { Elevation, Layout, Placed, Point, Slope, Stretch }
+import ./layout { adds_relay, adds_twin, is_split_of }
+import ./request { HoseLine, Place, PlacedLine, Request, first_pump_name }
 import ./tables { Tables }
 import ./units { Length, psi_per_foot }
 
@@ -33,17 +34,91 @@ spec fn is_as_asked(tables: Tables, asked: Request, line: HoseLine, point: Point
     }
 }
 
-// Couplings are counted on from the stretch before if the line runs on, and otherwise from 0.
+// Couplings are counted on from the stretch before, or from its last pump, if the line runs on.
+// Otherwise they're counted from 0.
 spec fn is_counted_on(asked: Request, line: HoseLine, start: Point, end: Point) -> Bool {
   feed = end.feed else return false
   if asked.runs_on(line) {
-    start.feed is some(arriving) and feed.line_before == arriving.line_before + arriving.length
+    start.feed is some(arriving)
+      and feed.line_before == match asked.last_pump_before(line.from) {
+        some(distance) => arriving.length - distance
+        none => arriving.line_before + arriving.length
+      }
   } else {
     feed.line_before == 0
   }
 }
 
+// `after` is `before` with this pump at the request's place, and with nothing else changed.
+spec fn is_put_at(before: Layout, after: Layout, place: Place, pump: Placed) -> Bool {
+  match place {
+    :beside => adds_twin(before, after, pump)
+    :at(number) => any at, point in before.points {
+      adds_relay(before, after, at, pump) and point.number == number
+    }
+    :between(number, distance) => any at, point in after.points {
+      is_split_of(before, after, at, pump)
+        and point.number == number
+        and point.feed is some(feed)
+        and feed.offset + feed.length == distance
+    }
+  }
+}
+
+// `layout` is `bare` with each of these pumps put in, as the tables' own entry for its model.
+spec fn are_put_in(tables: Tables, bare: Layout, layout: Layout, lines: [PlacedLine]) -> Bool {
+  line = lines.last() else return layout == bare
+  model = tables.pumps.get(line.model) else return false
+  any before: Layout {
+    are_put_in(tables, bare, before, lines[..lines.size - 1])
+      and is_put_at(before, layout, line.place, Placed { name: line.name, model })
+  }
+}
+
 pub fn equip(tables: Tables, asked: Request) -> Layout {
+  claim succeeds
+    == (lay_hoses(tables, asked) returns _
+      and every line in asked.placed { tables.pumps.has(line.model) })
+  claim if fails unknown { unknown == unknown_names(tables, asked) }
+  claim if succeeds {
+    lay_hoses(tables, asked) returns bare and are_put_in(tables, bare, result, asked.placed)
+  }
+
+  var layout = lay_hoses(tables, asked)
+  for line in asked.placed {
+    model = tables.pumps.get(line.model) else fail unknown_names(tables, asked)
+    layout = put_at(layout, line.place, Frozen.of(Placed { name: line.name, model }))
+  }
+
+  layout
+}
+
+// The pumps that were put in earlier may have split the place's stretch, so this looks for its
+// part.
+fn put_at(layout: Layout, place: Place, pump: Frozen<Placed>) -> Layout {
+  claim is_put_at(layout, result, place, pump.value)
+
+  match place {
+    :beside => layout.with_twin(pump)
+    :at(number) => {
+      at = layout.points.find_last_where(point => point.number == number)
+        else panic("a request's places exist")
+      layout.with_relay(at, pump)
+    }
+    :between(number, distance) => {
+      for at, point in reverse layout.points {
+        if point.number == number and point.feed is some(feed) and feed.offset <= distance {
+          return layout.split(at, distance - feed.offset, pump)
+        }
+      }
+
+      panic("a request's places exist")
+    }
+  }
+}
+
+// The layout without its placed pumps.
+fn lay_hoses(tables: Tables, asked: Request) -> Layout {
   claim succeeds
     == (tables.pumps.has(asked.pump)
       and tables.pumps.has(asked.spare)
@@ -67,7 +142,10 @@ pub fn equip(tables: Tables, asked: Request) -> Layout {
   var points: List<Point> = [Point { name: first_pump_name }]
   for line in asked.hoses {
     line_before = match points[line.from].feed {
-      some(arriving) if asked.runs_on(line) => arriving.line_before + arriving.length
+      some(arriving) if asked.runs_on(line) => match asked.last_pump_before(line.from) {
+        some(distance) => arriving.length - distance
+        none => arriving.line_before + arriving.length
+      }
       else => 0
     }
 
@@ -108,7 +186,10 @@ fn far_end(tables: Tables, asked: Request, line: HoseLine, line_before: Length) 
 fn unknown_names(tables: Tables, asked: Request) -> Unknown {
   claim every name: Text {
     result.pumps.has(name)
-      == (not tables.pumps.has(name) and (name == asked.pump or name == asked.spare))
+      == (not tables.pumps.has(name)
+        and (name == asked.pump
+          or name == asked.spare
+          or any line in asked.placed { line.model == name }))
   }
 
   claim every name: Text {
@@ -124,6 +205,10 @@ fn unknown_names(tables: Tables, asked: Request) -> Unknown {
   var pumps = Set<Text>(), hoses = Set<Text>(), nozzles = Set<Text>()
   if not tables.pumps.has(asked.pump) { pumps.add(asked.pump) }
   if not tables.pumps.has(asked.spare) { pumps.add(asked.spare) }
+  for line in asked.placed {
+    if not tables.pumps.has(line.model) { pumps.add(line.model) }
+  }
+
   for line in asked.hoses {
     if not tables.hoses.has(line.kind) { hoses.add(line.kind) }
     if line.nozzle is some(nozzle) and not tables.nozzles.has(nozzle.model) {

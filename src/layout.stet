@@ -87,6 +87,16 @@ pub fn Layout.new(take pump: Pump, take spare: Pump, take points: List<Point>) -
   Layout { pump, spare, points }
 }
 
+// The point is a pump that splits one of the request's stretches.
+pub fn Layout.is_partway(self, at: Size) -> Bool {
+  @points[at].feed is some(feed) and feed.offset + feed.length < feed.slope.run
+}
+
+// How many pumps there are besides the first.
+pub fn Layout.placed_count(self) -> Int {
+  @points.count(point => point.relay is not none) + if @twin is none { 0 } else { 1 }
+}
+
 // `after` is `before` with this pump beside the first, where there was none.
 pub spec fn adds_twin(before: Layout, after: Layout, pump: Placed) -> Bool {
   after.pump == before.pump

@@ -4,7 +4,7 @@ import ./advice { Advice }
 import ./equipment { Unknown }
 import ./layout { Layout }
 import ./plan { Duty, Plan, Safe }
-import ./request { Invalid, Request, second_pump_name }
+import ./request { Invalid, PlacedLine, Request, second_pump_name }
 import ./units { round_down, round_up }
 
 pub fn invalid(id: Str, problem: Invalid) -> Text { "INVALID {id}\n{problem.reason}\n" }
@@ -46,12 +46,20 @@ fn instructions(asked: Request, safe: Safe) -> Text {
 
 fn pump_lines(asked: Request, plan: Plan) -> Text {
   var text = "pump {asked.pump} {duty_fields(plan.first_duty())}\n"
+  for pump in asked.placed {
+    text.add("placed {pump.name} {pump.model} {duty_fields(placed_duty(plan, pump))}\n")
+  }
+
   if plan.duty_of(second_pump_name) is some(duty) {
     text.add("pump2 {asked.spare} {duty_fields(duty)}\n")
     text.add("place {place(asked, plan.flow.layout)}\n")
   }
 
   text
+}
+
+fn placed_duty(plan: Plan, pump: PlacedLine) -> Duty {
+  plan.duty_of(pump.name) else panic("a plan has every placed pump")
 }
 
 fn duty_fields(duty: Duty) -> Text {
@@ -98,14 +106,20 @@ fn nozzle_lines(plan: Plan) -> Text {
   text
 }
 
-// Why the first pump can't serve the layout alone.
+// None if the pump can do its duty.
+fn pump_obstacle(model: Str, duty: Duty) -> Text? {
+  most = duty.capacity else return "pump-flow {model} gpm={duty.gpm}"
+  if duty.reserve() is not none { return none }
+  "pump-short {model} gpm={duty.gpm} needs={round_up(duty.added)} gives={round_down(most)}"
+}
+
+// Why the pumps in place can't serve the layout.
 fn obstacles(asked: Request, plan: Plan) -> Text {
-  duty = plan.first_duty()
-  var text = match duty.capacity {
-    none => "pump-flow {asked.pump} gpm={duty.gpm}\n"
-    some(most) if duty.reserve() is none => "pump-short {asked.pump} gpm={duty.gpm}"
-      + " needs={round_up(duty.added)} gives={round_down(most)}\n"
-    some(_) => ""
+  var text = ""
+  if pump_obstacle(asked.pump, plan.first_duty()) is some(line) { text.add("{line}\n") }
+  for pump in asked.placed {
+    line = pump_obstacle(pump.model, placed_duty(plan, pump)) else continue
+    text.add("{line} name={pump.name}\n")
   }
 
   points = plan.flow.layout.points

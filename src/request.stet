@@ -82,6 +82,31 @@ pub fn Request.runs_on(self, line: HoseLine) -> Bool {
   line.from > 0
     and @hoses[line.from - 1].kind == line.kind
     and @hoses.count(other => other.from == line.from) == 1
+    and not @placed.any(pump => match pump.place {
+      :beside => false
+      :at(point) => point == line.from
+      :between(to, distance) => distance == 0 and @hoses[to - 1].from == line.from
+    })
+}
+
+// How far the last pump is along the stretch that leads to this point. None if it has no pump.
+pub fn Request.last_pump_before(self, point: Size) -> Length? {
+  claim if result is some(last) {
+    any pump in @placed { pump.place == :between(point, last) }
+  }
+
+  claim every pump in @placed {
+    if pump.place is :between(to, distance) and to == point {
+      result is some(last) and distance <= last
+    }
+  }
+
+  var last: Length? = none
+  for pump in @placed {
+    if pump.place is :between(to, distance) and to == point { last = max(distance, last else 0) }
+  }
+
+  last
 }
 
 // The height partway along a stretch, rounded to a foot toward its start. It's only for telling a

@@ -1,5 +1,6 @@
 // What the tests of several modules share.
 import json
+import ./answer { answer }
 import ./equipment
 import ./flow { Flow }
 import ./layout { Layout, Placed }
@@ -24,4 +25,9 @@ pub fn placed(name: Str, model: Str) -> Frozen<Placed> {
 
 pub fn flow_of(lines: [Str]) -> Flow {
   Flow.through(layout_of(lines)) catch _ { panic("a test's flows are within the tables") }
+}
+
+pub fn reply_to(lines: [Str]) -> List<Text> {
+  text = answer(sample_tables(), lines.join("\n")) else panic("a request gets a reply")
+  text.lines().map(line => "{line}")
 }

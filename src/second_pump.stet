@@ -1,8 +1,9 @@
-// Searches for a place for a second pump. The search only suggests plans: `Safe.of` decides.
+// Searches for a place for one more pump, the spare. The search only suggests plans: `Safe.of`
+// decides.
 import ./flow { Flow }
 import ./layout { Layout, Placed, adds_relay, adds_twin, is_split_of }
 import ./plan { Safe }
-import ./request { second_pump_name }
+import ./request { max_placed, second_pump_name }
 import ./settings
 import ./share { best_share }
 import ./units { Gpm }
@@ -31,21 +32,26 @@ spec fn ends_at_coupling(layout: Layout, at: Int) -> Bool {
     and (feed.line_before + feed.length) % feed.hose.section_feet == 0
 }
 
-// Tries beside the first pump, and then at each coupling that water flows through, in the request's
-// order. Returns the safe plan with the widest margin, and of equals the first.
+// Tries beside the first pump, and then at each free coupling that water flows through, in the
+// request's order. Returns the safe plan with the widest margin, and of equals the first.
 pub fn best_plan(flow: Flow, share: Gpm) -> Safe? {
   claim if result is some(safe) { adds_a_pump(flow.layout, safe.plan.flow.layout) }
 
+  if flow.layout.placed_count() >= max_placed { return none }
   spare = Frozen.of(Placed { name: second_pump_name, model: flow.layout.spare })
   var best: Safe? = none
-  beside = flow_through(flow.layout.with_twin(spare))
-  keep_better(edit best, beside, best_share(beside))
+  if flow.layout.twin is none {
+    beside = flow_through(flow.layout.with_twin(spare))
+    keep_better(edit best, beside, best_share(beside))
+  }
+
   for at, point in flow.layout.points {
     invariant if best is some(safe) { adds_a_pump(flow.layout, safe.plan.flow.layout) }
 
     if flow.gpm[at] == 0 { continue }
     if point.feed is some(feed) {
       for distance in feed.first_coupling()..feed.length by feed.hose.section_feet {
+        if distance == 0 and flow.layout.is_partway(feed.from) { continue }
         prove (feed.line_before + distance) % feed.hose.section_feet == 0
         keep_better(edit best, flow_through(flow.layout.split(at, distance, spare)), share)
       }
@@ -55,7 +61,7 @@ pub fn best_plan(flow: Flow, share: Gpm) -> Safe? {
       next.feed is some(leaving) and leaving.from == at and leaving.first_coupling() == 0
     })
 
-    if has_coupling {
+    if has_coupling and point.relay is none {
       keep_better(edit best, flow_through(flow.layout.with_relay(at, spare)), share)
     }
   }
