@@ -1,7 +1,7 @@
 // Unrolls each hill's hoses a foot at a time, as a crew would, and notes where they're joined.
 import random
-import ./hills { Hill, random_hill, random_kit, round_kit }
-import ./model { Place, ask }
+import ./hills { Hill, Place, random_hill, random_kit, round_kit }
+import ./model { ask }
 
 // Goes on from a point, with `left` feet of the hose that arrived there still to unroll.
 fn unroll(hill: Hill, point: Int, left: Int, edit couplings: List<Place>) {
@@ -12,6 +12,8 @@ fn unroll(hill: Hill, point: Int, left: Int, edit couplings: List<Place>) {
 
   // A pump, a wye or a reducer is screwed to the end of a hose.
   has_fitting = point == 0
+    or hill.extra_at(:at(point)) is not none
+    or ends.any(end => hill.extra_at(:along(end, 0)) is not none)
     or ends.size > 1
     or ends.any(end => hill.legs[end - 1].kind != hill.legs[point - 1].kind)
   if has_fitting or left == 0 { couplings.push(:at(point)) }
@@ -19,7 +21,7 @@ fn unroll(hill: Hill, point: Int, left: Int, edit couplings: List<Place>) {
     leg = hill.legs[end - 1]
     var in_hand = if has_fitting { 0 } else { left }
     for distance in 0..leg.length {
-      if in_hand == 0 {
+      if in_hand == 0 or hill.extra_at(:along(end, distance)) is not none {
         couplings.push(:along(end, distance))
         in_hand = hill.kit.kinds[leg.kind].section
       }
@@ -33,12 +35,11 @@ fn unroll(hill: Hill, point: Int, left: Int, edit couplings: List<Place>) {
 
 // Returns true if the second pump isn't a whole number of sections from its stretch's start.
 fn check_place(hill: Hill) -> Bool {
-  reply = ask(hill)
-  if reply.lines[0] != "SECOND-PUMP 1" { return false }
-  place = reply.setup().place
+  place = ask(hill).place() else return false
   var couplings = List<Place>()
   unroll(hill, 0, 0, edit couplings)
-  expect place is :beside(_) or couplings.has(place)
+  expect place is :beside or couplings.has(place)
+  expect hill.extra_at(place) is none
 
   place is :along(end, distance) and distance % hill.kit.kinds[hill.legs[end - 1].kind].section != 0
 }
@@ -59,4 +60,17 @@ test "a second pump is only ever sent to where two hoses are joined" {
   }
 
   expect counted_on >= 20
+}
+
+test "among placed pumps, the spare is only ever sent to a joint that's free" {
+  set_time_limit(120s)
+  (feet, pressure) = each((1, 1), (9, 7))
+  var rng = random.new(9), counted_on = 0
+  for index in 0..5000 {
+    kit = if index % 2 == 0 { round_kit() } else { random_kit(edit rng) }
+    hill = random_hill(edit rng, kit.scaled(feet, pressure, gpm: 1), scale: feet).uphill()
+    if check_place(hill.with_pumps(edit rng, 4)) { counted_on += 1 }
+  }
+
+  expect counted_on >= 50
 }

@@ -138,8 +138,14 @@ pub fn ShortLeg.leg(self) -> Leg {
 // How much the ground rises in the first part of the leg, rounded toward 0.
 pub fn Leg.rise_over(self, distance: Int) -> Int { @rise * distance / @length }
 
+// `along` is on the leg that ends at the point.
+pub type Place = beside | at(point: Int) | along(point: Int, distance: Int)
+
+// A pump other than the first.
+pub data Extra { name: Text, model: Pick, place: Place }
+
 // Point 0 is the pump, and leg i ends at point i + 1.
-pub data Hill { kit: Kit, pump: Pick, spare: Pick, legs: List<Leg> }
+pub data Hill { kit: Kit, pump: Pick, spare: Pick, legs: List<Leg>, extras: List<Extra> = [] }
 
 // `scale` multiplies the lengths and the heights.
 pub fn random_hill(edit rng: random.Rng, take kit: Kit, max_legs: Int = 5, scale: Int = 1) -> Hill {
@@ -173,6 +179,57 @@ pub fn Hill.in_half_sections(self) -> Hill {
   }
 
   hill
+}
+
+// The same hill with every leg climbing, and fewer branches, so that it often needs several pumps.
+pub fn Hill.uphill(self) -> Hill {
+  var hill = copy self
+  for edit leg in hill.legs {
+    leg = Leg { ..leg, back: leg.back / 2, rise: leg.rise.abs() }
+  }
+
+  hill
+}
+
+fn Hill.random_place(self, edit rng: random.Rng) -> Place {
+  point = between(edit rng, 1, @legs.size)
+  match rng.below(8) {
+    0 => :beside
+    1 | 2 => :at(@start(point))
+    3 => :along(point, 0)
+    else => :along(point, rng.below(@legs[point - 1].length))
+  }
+}
+
+// The same hill with from one to `most` pumps in place, anywhere that a request may put them.
+pub fn Hill.with_pumps(self, edit rng: random.Rng, most: Int) -> Hill {
+  var hill = copy self
+  for index in 0..=rng.below(most) {
+    place = @random_place(edit rng)
+    if hill.extra_at(place) is none {
+      hill.extras.push(Extra { name: "x{index}", model: rng.below(2), place })
+    }
+  }
+
+  hill
+}
+
+pub fn Hill.with_spare(self, place: Place) -> Hill {
+  Hill { ..self, extras: @extras + [Extra { name: "pump2", model: @spare, place }] }
+}
+
+pub fn Hill.extra_at(self, place: Place) -> Extra? {
+  @extras.first_where(extra => extra.place == place)
+}
+
+// The pumps along the leg that ends at a point, nearest first, and how far along each is.
+pub fn Hill.extras_along(self, point: Int) -> List<(Int, Extra)> {
+  var found = List<(Int, Extra)>()
+  for extra in @extras {
+    if extra.place is :along(end, distance) and end == point { found.push((distance, extra)) }
+  }
+
+  found.sorted_by(pair => pair.0)
 }
 
 // Two lines leave the pump. One goes down to a camp, and the other forks, with one branch shut on a
@@ -228,6 +285,14 @@ pub fn name(point: Int) -> Text {
   if point == 0 { "pump" } else { "{point}" }
 }
 
+pub fn Hill.place_words(self, place: Place) -> Text {
+  match place {
+    :beside => "beside pump"
+    :at(point) => "at {name(point)}"
+    :along(end, distance) => "between {name(@start(end))} {end} distance={distance}"
+  }
+}
+
 pub fn Hill.packet(self) -> Text {
   var text = "PLAN 1 p{@pump} p{@spare}\n"
   for index, leg in @legs {
@@ -235,6 +300,10 @@ pub fn Hill.packet(self) -> Text {
     text.add("hose {name(@start(point))} {point} h{leg.kind} {leg.length} {@height(point)}\n")
     state = if @open_tip(point) is none { "shut" } else { "open" }
     if @is_end(point) { text.add("nozzle {point} n{leg.tip} {state}\n") }
+  }
+
+  for extra in @extras {
+    text.add("placed {extra.name} p{extra.model} {@place_words(extra.place)}\n")
   }
 
   text

@@ -1,14 +1,11 @@
-// Compares the replies with a slow model that tries every place and every pair of settings. The
+// Compares the replies with a slow model that tries every place and every set of settings. The
 // model sees only a request's and a reply's text, and its pressures are in thousandths of a psi.
 import json
 import random
 import ./answer { answer }
-import ./hills { FewLegs, Hill, Kind, Leg, Model, Pick, Reading }
+import ./hills { Extra, FewLegs, Hill, Kind, Leg, Model, Pick, Place, Reading, Tip }
 import ./hills { highest_rating, name, random_camp_below_ridge, random_hill, random_kit, round_kit }
 import ./tables { Tables }
-
-pub type Place = nowhere | beside(share: Int) | at(point: Int) | along(point: Int, distance: Int)
-pub data Setup { place: Place, first: Int, second: Int }
 
 // Reads a table, and rounds away from the earlier row.
 fn look_up(rows: [Reading], gpm: Int) -> Int? {
@@ -34,187 +31,251 @@ fn Model.reserve(self, gpm: Int, added: Int) -> Int {
   most - added
 }
 
-// The water at some spot: its pressure while it flows and once it stands, and the least that any
-// pump or hose had to spare on its way there. `loss` and `peak` are those of the latest hose.
-data Water { gpm: Int, flowing: Int, standing: Int, margin: Int, loss: Int = 0, peak: Int = 0 }
+// A point or a pump partway along a leg, with the hose that reaches it from the node `from`.
+data Node {
+  name: Text,
+  from: Int = 0,
+  leg: Leg? = none,
+  length: Int = 0,
+  gpm: Int,
+  loss: Int? = 0,   // none if the flow is past the hose's table
+  low: Int = 0,     // what its height costs, rounded down
+  high: Int = 0,    // and rounded up
+  weight: Int = 0,  // of the water above the hose
+  tip: Tip? = none,
+  extra: Extra? = none,
+}
 
-// Runs along `length` feet of the leg, on which the water above puts `weight`.
-fn Water.run(edit self, kind: Kind, leg: Leg, length: Int, weight: Int) {
-  @loss = kind.loss(@gpm, length) else {
-    @margin = -1
+// A hill with its legs cut at each pump. Every node comes after the one that feeds it.
+data Lay { hill: Hill, nodes: List<Node> }
+
+fn Hill.lay(self) -> Lay {
+  var nodes: List<Node> = [Node { name: "pump", gpm: @gpm(0), extra: @extra_at(:at(0)) }]
+  for index, leg in @legs {
+    (point, start) = (index + 1, @start(index + 1))
+    var stops = @extras_along(point).map(((distance, extra)) => {
+      (distance, Node { name: extra.name, gpm: @gpm(point), extra })
+    })
+
+    end = Node { name: name(point), gpm: @gpm(point), tip: @open_tip(point) }
+    stops.push((leg.length, Node { ..end, extra: @extra_at(:at(point)) }))
+    var from = nodes.find_where(node => node.name == name(start)) else panic("no such point")
+    var covered = 0
+    for (distance, stop) in stops {
+      cost = 434 * (@height(start) * leg.length + leg.rise * distance)
+      length = distance - covered
+      loss = @kit.kinds[leg.kind].loss(stop.gpm, length)
+      (low, high) = (cost.floor_div(leg.length), cost.ceil_div(leg.length))
+      nodes.push(Node { ..stop, from, leg, length, loss, low, high })
+      from = nodes.size - 1
+      covered = distance
+    }
+  }
+
+  for at in 1..nodes.size {
+    nodes[at].weight = highest_water(nodes, at) - min(nodes[at].low, nodes[nodes[at].from].low)
+  }
+
+  Lay { hill: self, nodes }
+}
+
+// The highest water that can reach the hose to a node. Water runs back down any hose until it
+// meets a pump, and can go forward from wherever it gets to.
+fn highest_water(nodes: [Node], at: Int) -> Int {
+  var highest = nodes[at].high
+  for source, node in nodes {
+    var lowest = source
+    while lowest > 0 and nodes[nodes[lowest].from].extra is none { lowest = nodes[lowest].from }
+
+    // It's now in the hose to `lowest`, and so in each of the others that start where that does.
+    if lowest == 0 or is_fed_from(nodes, at, nodes[lowest].from) {
+      highest = max(highest, node.high)
+    }
+  }
+
+  highest
+}
+
+fn is_fed_from(nodes: [Node], at: Int, start: Int) -> Bool {
+  at > 0 and (nodes[at].from == start or is_fed_from(nodes, nodes[at].from, start))
+}
+
+// The share for a pump beside the first, as the ticket words it.
+fn Hill.share(self) -> Int {
+  twin = @extra_at(:beside) else return 0
+  var best = 0, most = -1
+  for share in 0..@gpm(0) {
+    var psi = @kit.models[@pump].reserve(@gpm(0) - share, 0)
+    if share > 0 { psi = min(psi, @kit.models[twin.model].reserve(share, 0)) }
+    if psi > most {
+      best = share
+      most = psi
+    }
+  }
+
+  best
+}
+
+// `settings` has one for each node, which is 0 unless a pump in the line is there.
+data Setup { share: Int, first: Int, settings: List<Int> }
+
+// The water at some spot: its pressure while it flows and once it stands, and the least that any
+// pump or hose had to spare on its way there. `peak` is that of the latest hose.
+data Water { flowing: Int, standing: Int, margin: Int, peak: Int = 0 }
+
+fn Lay.source(self, share: Int, first: Int) -> Water {
+  models = @hill.kit.models
+  psi = first * 1000
+  var margin = models[@hill.pump].reserve(@nodes[0].gpm - share, psi)
+  if @hill.extra_at(:beside) is some(twin) {
+    margin = min(margin, models[twin.model].reserve(share, if share == 0 { 0 } else { psi }))
+  }
+
+  Water { flowing: psi, standing: psi, margin }
+}
+
+// Runs along the hose to a node.
+fn Lay.run(self, node: Node, take water: Water) -> Water {
+  leg = node.leg else return water
+  loss = node.loss else return Water { ..water, margin: -1 }
+
+  // Flowing water is credited with too little of the height, and standing water with too much.
+  gain = -434 * leg.rise * node.length
+  water.peak = max(node.weight, water.standing + max(gain.ceil_div(leg.length), 0))
+  water.flowing += gain.floor_div(leg.length) - loss
+  water.standing += gain.ceil_div(leg.length)
+  water.margin = min(water.margin, @hill.kit.kinds[leg.kind].rating - water.peak)
+  if node.gpm > 0 and water.flowing < (node.tip?.needs else 0) { water.margin = -1 }
+  water
+}
+
+fn Node.added(self, water: Water, setting: Int) -> Int {
+  if @gpm == 0 { 0 } else { max(0, setting * 1000 - water.flowing) }
+}
+
+// Goes through any pump at a node.
+fn Lay.boost(self, node: Node, take water: Water, setting: Int) -> Water {
+  extra = node.extra else return water
+  model = @hill.kit.models[extra.model]
+  water.margin = min(water.margin, model.reserve(node.gpm, node.added(water, setting)))
+  if node.gpm == 0 { return water }
+  if water.flowing < model.intake { water.margin = -1 }
+  water.flowing = max(water.flowing, setting * 1000)
+  water.standing = max(water.standing, setting * 1000)
+  water
+}
+
+// The water as it reaches each node, and the least that any pump or hose has to spare. That's in
+// whole psi, and is negative if the setup isn't safe.
+data Trial { gauges: List<Water>, margin: Int }
+
+fn Lay.trial(self, setup: Setup) -> Trial {
+  var gauges = List<Water>(), leaving = List<Water>()
+  for at, node in @nodes {
+    gauges.push(
+      @run(node, if at == 0 { @source(setup.share, setup.first) } else { leaving[node.from] })
+    )
+    leaving.push(@boost(node, gauges[at], setup.settings[at]))
+  }
+
+  Trial { gauges, margin: down(leaving.map(water => water.margin).min() else panic("no nodes")) }
+}
+
+// Tries every setting from the node `at` on, lowest first. It gives up on a setup once its margin
+// is no better than the best's.
+data Search { setup: Setup, leaving: List<Water>, best: Setup? = none, widest: Int }
+
+fn Search.go_on(edit self, lay: Lay, at: Int, margin: Int) {
+  if down(margin) <= @widest { return }
+  if at == lay.nodes.size {
+    @best = @setup
+    @widest = down(margin)
     return
   }
 
-  // Flowing water is credited with too little of the height, and standing water with too much.
-  gain = -434 * leg.rise * length
-  @peak = max(weight, @standing + max(gain.ceil_div(leg.length), 0))
-  @flowing += gain.floor_div(leg.length) - @loss
-  @standing += gain.ceil_div(leg.length)
-  @margin = min(@margin, kind.rating - @peak)
+  node = lay.nodes[at]
+  water = lay.run(
+    node,
+    if at == 0 { lay.source(@setup.share, @setup.first) } else { @leaving[node.from] },
+  )
+  if water.margin < 0 { return }
+  for setting in 0..=(if node.extra is none or node.gpm == 0 { 0 } else { highest_rating }) {
+    @setup.settings[at] = setting
+    @leaving[at] = lay.boost(node, water, setting)
+    @go_on(lay, at + 1, min(margin, @leaving[at].margin))
+  }
 }
 
-fn Model.reserve_in_line(self, water: Water, setting: Int) -> Int {
-  @reserve(water.gpm, max(0, setting * 1000 - water.flowing))
-}
-
-fn Water.boost(edit self, spare: Model, setting: Int) {
-  if @flowing < spare.intake { @margin = -1 }
-  @margin = min(@margin, spare.reserve_in_line(self, setting))
-  @flowing = max(@flowing, setting * 1000)
-  @standing = max(@standing, setting * 1000)
-}
-
-fn Hill.is_beyond(self, place: Place, point: Int) -> Bool {
-  if point == 0 { return false }
-  (place is :along(end, _) and end == point)
-    or place == :at(@start(point))
-    or @is_beyond(place, @start(point))
-}
-
-// The weight of the water above the hose that ends at each point, and above the one that ends at a
-// second pump partway along a leg.
-data Weights { points: List<Int>, intake: Int = 0 }
-
-fn Hill.weights(self, place: Place) -> Weights {
-  // Heights are in parts of a foot here, so that the second pump's is whole.
-  parts = if place is :along(end, _) { @legs[end - 1].length } else { 1 }
-  heights = List.filled_by(@legs.size + 1, point => @height(point) * parts)
-  pump_height = match place {
-    :along(end, distance) => heights[@start(end)] + @legs[end - 1].rise * distance
-    else => 0
+// The lowest setup with the widest margin, and that margin, if it's more than `to_beat`.
+fn Hill.best_setup(self, to_beat: Int = -1) -> (Setup, Int)? {
+  lay = @lay()
+  var search = Search {
+    setup: Setup { share: 0, first: 0, settings: lay.nodes.map(_ => 0) },
+    leaving: lay.nodes.map(_ => lay.source(0, 0)),
+    widest: to_beat,
   }
 
-  var highest = pump_height, highest_near = pump_height
-  for point, height in heights {
-    highest = max(highest, height)
-    if not @is_beyond(place, point) { highest_near = max(highest_near, height) }
-  }
-
-  var weights = Weights { points: [0] }
-  for point in 1..=@legs.size {
-    var start = heights[@start(point)]
-    if place is :along(end, _) and end == point {
-      weights.intake = (434 * (highest_near - min(start, pump_height))).ceil_div(parts)
-      start = pump_height
+  // The ticket's share is tried first, so that another shows up only if it would do better.
+  var shares: List<Int> = [@share()]
+  if @extra_at(:beside) is not none { shares += List.filled_by(@gpm(0), share => share) }
+  for share in shares {
+    for first in 0..=highest_rating {
+      search.setup.share = share
+      search.setup.first = first
+      search.go_on(lay, 0, lay.source(share, first).margin)
     }
-
-    top = if @is_beyond(place, point) { highest } else { highest_near }
-    weights.points.push((434 * (top - min(start, heights[point]))).ceil_div(parts))
   }
 
-  weights
+  (try search.best, search.widest)
 }
 
-// The water as it reaches each point, and as it reaches a second pump in the line. A set of gauges
-// is for one place of that pump.
-data Gauges { points: List<Water>, intake: Water, weights: Weights }
-
-fn Hill.blank_gauges(self, place: Place) -> Gauges {
-  dry = Water { gpm: 0, flowing: 0, standing: 0, margin: 0 }
-  Gauges { points: List.filled(@legs.size + 1, dry), intake: dry, weights: @weights(place) }
-}
-
-// Follows the water on from a point, and returns the least margin that it meets.
-fn Hill.follow(self, setup: Setup, point: Int, take water: Water, edit gauges: Gauges) -> Int {
-  gauges.points[point] = water
-  if @open_tip(point) is some(tip) and water.flowing < tip.needs { return -1 }
-  if water.margin < 0 or (water.gpm > 0 and water.flowing < 0) { return -1 }
-  if setup.place == :at(point) {
-    gauges.intake = water
-    water.boost(@kit.models[@spare], setup.second)
-  }
-
-  var margin = water.margin
-  for index, leg in @legs {
-    next = index + 1
-    if @start(next) != point { continue }
-    kind = @kit.kinds[leg.kind]
-    var branch = Water { ..water, gpm: @gpm(next) }
-    if setup.place is :along(end, distance) and end == next {
-      branch.run(kind, leg, distance, gauges.weights.intake)
-      gauges.intake = branch
-      branch.boost(@kit.models[@spare], setup.second)
-      branch.run(kind, leg, leg.length - distance, gauges.weights.points[next])
-    } else {
-      branch.run(kind, leg, leg.length, gauges.weights.points[next])
-    }
-
-    margin = min(margin, @follow(setup, next, branch, edit gauges))
-  }
-
-  margin
-}
-
-// The least that any pump or hose has to spare, which is negative if the setup isn't safe. The
-// gauges are only complete if it is.
-fn Hill.trial(self, setup: Setup, edit gauges: Gauges) -> Int {
-  pump = @kit.models[@pump]
-  gpm = @gpm(0)
-  psi = setup.first * 1000
-  margin = match setup.place {
-    :beside(share) => min(pump.reserve(gpm - share, psi), @kit.models[@spare].reserve(share, psi))
-    else => pump.reserve(gpm, psi)
-  }
-
-  @follow(setup, 0, Water { gpm, flowing: psi, standing: psi, margin }, edit gauges)
-}
-
-fn Hill.is_safe(self, setup: Setup) -> Bool {
-  var gauges = @blank_gauges(setup.place)
-  @trial(setup, edit gauges) >= 0
-}
-
-fn Hill.lowest_lone_setting(self) -> Int? {
-  for first in 0..=highest_rating {
-    if @is_safe(Setup { place: :nowhere, first, second: 0 }) { return first }
-  }
-
-  none
-}
-
-// How far a point is from where its line began, which is 0 unless the line runs on through it.
+// How far a point is from the last pump or the start of its line, which is 0 unless the line runs
+// on through it.
 fn Hill.along_line(self, point: Int) -> Int {
-  if point == 0 { return 0 }
+  if point == 0 or @extra_at(:at(point)) is not none { return 0 }
   arriving = @legs[point - 1]
   var kinds = List<Int>()
   for index, leg in @legs {
-    if @start(index + 1) == point { kinds.push(leg.kind) }
+    if @start(index + 1) != point { continue }
+    if @extra_at(:along(index + 1, 0)) is not none { return 0 }
+    kinds.push(leg.kind)
   }
 
-  if kinds == [arriving.kind] { @along_line(@start(point)) + arriving.length } else { 0 }
+  if kinds == [arriving.kind] { @along_leg(point, arriving.length) } else { 0 }
 }
 
-// Every place for a second pump that water flows through, in the order that settles a tie.
+// The same for a spot on the leg that ends at a point.
+fn Hill.along_leg(self, point: Int, distance: Int) -> Int {
+  pumps = @extras_along(point)
+  if pumps.last_where(pair => pair.0 <= distance) is some(pair) { return distance - pair.0 }
+  @along_line(@start(point)) + distance
+}
+
+// Every free place for the spare that water flows through, in the order that settles a tie.
 fn Hill.places(self) -> List<Place> {
-  var places = List<Place>()
-  for share in 1..@gpm(0) { places.push(:beside(share)) }
-  places.push(:at(0))
+  if @extras.size == 8 { return [] }
+  var places: List<Place> = [:beside, :at(0)]
   for index, leg in @legs {
-    if @gpm(index + 1) == 0 { continue }
+    point = index + 1
+    if @gpm(point) == 0 { continue }
     section = @kit.kinds[leg.kind].section
-    before = @along_line(@start(index + 1))
     for distance in 0..leg.length {
-      if (before + distance) % section == 0 { places.push(:along(index + 1, distance)) }
+      if @along_leg(point, distance) % section == 0 { places.push(:along(point, distance)) }
     }
 
-    if @along_line(index + 1) % section == 0 { places.push(:at(index + 1)) }
+    if @open_tip(point) is none and @along_line(point) % section == 0 { places.push(:at(point)) }
   }
 
-  places
+  places.filter(place => @extra_at(place) is none)
 }
 
-// The first place with the widest margin, its lowest such settings, and that margin in whole psi.
-fn Hill.best_setup(self) -> (Setup, Int)? {
-  var best: (Setup, Int)? = none
+// The first place with the widest margin, and its setup.
+fn Hill.best_place(self) -> (Place, Setup)? {
+  var best: (Place, Setup)? = none, widest = -1
   for place in @places() {
-    var gauges = @blank_gauges(place)
-    for first in 0..=highest_rating {
-      for second in 0..=highest_rating {
-        setup = Setup { place, first, second }
-        margin = down(@trial(setup, edit gauges))
-        if margin > (best?.1 else -1) { best = (setup, margin) }
-      }
-    }
+    (setup, margin) = @with_spare(place).best_setup(widest) else continue
+    best = (place, setup)
+    widest = margin
   }
 
   best
@@ -224,92 +285,133 @@ fn up(psi: Int) -> Int { psi.ceil_div(1000) }
 
 fn down(psi: Int) -> Int { psi.floor_div(1000) }
 
-fn duty(setting: Int, gpm: Int, reserve: Int) -> Text {
-  "set={setting} gpm={gpm} reserve={down(reserve)}"
+// What a pump is asked to do.
+data Task { model: Pick, setting: Int, gpm: Int, added: Int }
+
+fn Lay.first_task(self, setup: Setup) -> Task {
+  gpm = @nodes[0].gpm - setup.share
+  Task { model: @hill.pump, setting: setup.first, gpm, added: setup.first * 1000 }
+}
+
+fn Lay.task(self, extra: Extra, setup: Setup, gauges: [Water]) -> Task {
+  model = extra.model
+  at = @nodes.find_where(node => node.extra == extra) else {
+    setting = if setup.share == 0 { 0 } else { setup.first }
+    return Task { model, setting, gpm: setup.share, added: setting * 1000 }
+  }
+
+  (node, setting) = (@nodes[at], setup.settings[at])
+  Task { model, setting, gpm: node.gpm, added: node.added(gauges[at], setting) }
+}
+
+fn Hill.duty(self, task: Task) -> Text {
+  reserve = @kit.models[task.model].reserve(task.gpm, task.added)
+  "p{task.model} set={task.setting} gpm={task.gpm} reserve={down(reserve)}"
 }
 
 // The verdict, and the lines about the pumps.
-fn Hill.opening_lines(self, setup: Setup, intake: Water) -> List<Text> {
-  spare = @kit.models[@spare]
-  gpm = if setup.place is :beside(share) { @gpm(0) - share } else { @gpm(0) }
-  reserve = @kit.models[@pump].reserve(gpm, setup.first * 1000)
-  first = "pump p{@pump} {duty(setup.first, gpm, reserve)}"
-  place = match setup.place {
-    :nowhere => return ["APPROVED 1", first]
-    :beside(_) => "beside pump"
-    :at(point) => "at {name(point)}"
-    :along(end, distance) => {
-      height = @height(@start(end)) + @legs[end - 1].rise_over(distance)
-      "between {name(@start(end))} {end} distance={distance} height={height}"
+fn Lay.opening_lines(self, setup: Setup, gauges: [Water]) -> List<Text> {
+  var lines: List<Text> = ["APPROVED 1", "pump {@hill.duty(@first_task(setup))}"]
+  for extra in @hill.extras {
+    duty = @hill.duty(@task(extra, setup, gauges))
+    if extra.name != "pump2" {
+      lines.push("placed {extra.name} {duty}")
+      continue
     }
+
+    var place = @hill.place_words(extra.place)
+    if extra.place is :along(end, distance) {
+      height = @hill.height(@hill.start(end)) + @hill.legs[end - 1].rise_over(distance)
+      place.add(" height={height}")
+    }
+
+    lines[0] = "SECOND-PUMP 1"
+    lines += ["pump2 {duty}", "place {place}"]
   }
 
-  second = match setup.place {
-    :beside(share) => duty(setup.first, share, spare.reserve(share, setup.first * 1000))
-    else => duty(setup.second, intake.gpm, spare.reserve_in_line(intake, setup.second))
-  }
-
-  ["SECOND-PUMP 1", first, "pump2 p{@spare} {second}", "place {place}"]
+  lines
 }
 
-fn hose_line(from: Str, to: Str, water: Water) -> Text {
-  "hose {from} {to} gpm={water.gpm} friction={up(water.loss)} peak={up(water.peak)}"
-}
+fn Lay.ends(self, node: Node) -> Text { "{@nodes[node.from].name} {node.name}" }
 
 // The whole reply for a safe setup.
-fn Hill.instructions(self, setup: Setup, gauges: Gauges) -> List<Text> {
+fn Lay.instructions(self, setup: Setup) -> List<Text> {
+  gauges = @trial(setup).gauges
   var hoses = List<Text>(), nozzles = List<Text>(), surpluses = List<(Int, Int)>()
-  for point in 1..=@legs.size {
-    water = gauges.points[point]
-    if setup.place is :along(end, _) and end == point {
-      hoses.push(hose_line(name(@start(point)), "pump2", gauges.intake))
-      hoses.push(hose_line("pump2", name(point), water))
-    } else {
-      hoses.push(hose_line(name(@start(point)), name(point), water))
-    }
-
-    tip = @open_tip(point) else continue
+  for at in 1..@nodes.size {
+    (node, water) = (@nodes[at], gauges[at])
+    loss = node.loss else panic("a safe setup is within the tables")
+    hoses.push("hose {@ends(node)} gpm={node.gpm} friction={up(loss)} peak={up(water.peak)}")
+    tip = node.tip else continue
     surplus = water.flowing - tip.needs
-    nozzles.push("nozzle {point} gpm={tip.gpm} psi={down(water.flowing)} gate={down(surplus)}")
-    surpluses.push((surplus, point))
+    nozzles.push("nozzle {node.name} gpm={tip.gpm} psi={down(water.flowing)} gate={down(surplus)}")
+    surpluses.push((surplus, at))
   }
 
-  @opening_lines(setup, gauges.intake) + ["weakest {surpluses.sorted()[0].1}"] + hoses + nozzles
+  weakest = @nodes[surpluses.sorted()[0].1].name
+  @opening_lines(setup, gauges) + ["weakest {weakest}"] + hoses + nozzles
 }
 
-// The friction between the pump and a point. None if some flow on the way is past its table.
-fn Hill.loss_to(self, point: Int) -> Int? {
-  if point == 0 { return 0 }
-  leg = @legs[point - 1]
-  own = try @kit.kinds[leg.kind].loss(@gpm(point), leg.length)
-  own + try @loss_to(@start(point))
+// What has to reach a node for the nozzle, the ridge or the pump's intake there, and for all that
+// it feeds before another pump.
+fn Lay.need_at(self, at: Int) -> Int {
+  node = @nodes[at]
+  if node.extra is some(extra) { return @hill.kit.models[extra.model].intake }
+  max(node.tip?.needs else 0, @need_from(at))
 }
 
-// The whole reply for a hill that's refused. It's worked out as the hand method does, by adding up
-// what each point needs from the pump.
-fn Hill.refusal(self) -> List<Text> {
-  var needs = 0, lines: List<Text> = ["REFUSED 1"]
-  for point in 1..=@legs.size {
-    loss = @loss_to(point)
-      else return lines + ["hose-flow {name(@start(point))} {point} gpm={@gpm(point)}"]
-    if @gpm(point) == 0 { continue }
-    needs = max(needs, up((@open_tip(point)?.needs else 0) + loss + 434 * @height(point)))
+// What has to leave a node, for the same.
+fn Lay.need_from(self, start: Int) -> Int {
+  var most = 0
+  for at, node in @nodes {
+    if at == 0 or node.from != start or node.gpm == 0 { continue }
+    change = @run(node, Water { flowing: 0, standing: 0, margin: 0 }).flowing
+    most = max(most, @need_at(at) - change)
   }
 
-  match look_up(@kit.models[@pump].capacity, @gpm(0)) {
-    none => lines.push("pump-flow p{@pump} gpm={@gpm(0)}")
-    some(most) if most < needs * 1000 =>
-      lines.push("pump-short p{@pump} gpm={@gpm(0)} needs={needs} gives={down(most)}")
-    some(_) => {}
+  most
+}
+
+// Each pump at the lowest setting that serves what it feeds directly. It's worked out as the hand
+// method does, by adding up what each point needs.
+fn Lay.least_setup(self) -> Setup {
+  var setup = Setup { share: @hill.share(), first: up(@need_at(0)), settings: @nodes.map(_ => 0) }
+  for at, node in @nodes {
+    if node.extra is none or node.gpm == 0 { continue }
+    need = @need_from(at)
+    if @trial(setup).gauges[at].flowing < need { setup.settings[at] = up(need) }
   }
 
-  weights = @weights(:nowhere)
-  for index, leg in @legs {
-    (start, end) = (@start(index + 1), index + 1)
-    peak = max(weights.points[end], needs * 1000 - 434 * min(@height(start), @height(end)))
-    rating = @kit.kinds[leg.kind].rating
+  setup
+}
+
+fn Hill.complaint(self, task: Task, ending: Str) -> List<Text> {
+  pump = "p{task.model} gpm={task.gpm}"
+  most =
+    look_up(@kit.models[task.model].capacity, task.gpm) else return ["pump-flow {pump}{ending}"]
+  if task.added <= most { return [] }
+  ["pump-short {pump} needs={up(task.added)} gives={down(most)}{ending}"]
+}
+
+// The whole reply for a hill that's refused.
+fn Lay.refusal(self) -> List<Text> {
+  var lines: List<Text> = ["REFUSED 1"]
+  if @nodes.first_where(node => node.loss is none) is some(node) {
+    return lines + ["hose-flow {@ends(node)} gpm={node.gpm}"]
+  }
+
+  setup = @least_setup()
+  gauges = @trial(setup).gauges
+  lines += @hill.complaint(@first_task(setup), "")
+  for extra in @hill.extras {
+    lines += @hill.complaint(@task(extra, setup, gauges), " name={extra.name}")
+  }
+
+  for at, node in @nodes {
+    leg = node.leg else continue
+    (peak, rating) = (gauges[at].peak, @hill.kit.kinds[leg.kind].rating)
     if peak > rating {
-      lines.push("hose-bursts {name(start)} {end} peak={up(peak)} rated={down(rating)}")
+      lines.push("hose-bursts {@ends(node)} peak={up(peak)} rated={down(rating)}")
     }
   }
 
@@ -334,28 +436,42 @@ fn point_named(word: Str) -> Int {
   if word == "pump" { 0 } else { word.to_int() else panic("no such point") }
 }
 
-pub fn Reply.setup(self) -> Setup {
-  first = field(@line("pump"), "set")
-  if @lines[0] == "APPROVED 1" { return Setup { place: :nowhere, first, second: 0 } }
+// Where the spare is sent. None if it isn't.
+pub fn Reply.place(self) -> Place? {
+  if @lines[0] != "SECOND-PUMP 1" { return none }
   line = @line("place")
-  place: Place = match line.words().list() {
-    [_, "beside", "pump"] => :beside(field(@line("pump2"), "gpm"))
+  match line.words().list() {
+    [_, "beside", "pump"] => :beside
     [_, "at", point] => :at(point_named(point))
     [_, "between", _, end, _, _] => :along(point_named(end), field(line, "distance"))
     else => panic("no such place")
   }
+}
 
-  Setup { place, first, second: field(@line("pump2"), "set") }
+// The hill once the crew has done as the reply says.
+pub fn Reply.carried_out(self, hill: Hill) -> Hill {
+  if @place() is some(place) { hill.with_spare(place) } else { hill }
+}
+
+pub fn Reply.line_of(self, extra: Extra) -> Text {
+  @line(if extra.name == "pump2" { "pump2" } else { "placed {extra.name}" })
+}
+
+fn Reply.setup(self, lay: Lay) -> Setup {
+  settings = lay.nodes.map(node => {
+    if node.extra is some(extra) { field(@line_of(extra), "set") } else { 0 }
+  })
+
+  Setup { share: lay.hill.share(), first: field(@line("pump"), "set"), settings }
 }
 
 // Going only by the reported figures, what enters each point leaves it.
-fn Reply.is_balanced(self) -> Bool {
+fn Reply.is_balanced(self, hill: Hill) -> Bool {
   var net = Map<Text, Int>()
+  if hill.extra_at(:beside) is some(twin) { net["pump"] = field(@line_of(twin), "gpm") }
   for line in @lines {
     match line.words().list() {
       ["pump", ..] => net.get_or_insert("pump", 0) += field(line, "gpm")
-      ["pump2", ..] if @lines.has("place beside pump") =>
-        net.get_or_insert("pump", 0) += field(line, "gpm")
       ["hose", from, to, ..] => {
         net.get_or_insert(from, 0) -= field(line, "gpm")
         net.get_or_insert(to, 0) += field(line, "gpm")
@@ -374,69 +490,54 @@ pub fn ask(hill: Hill) -> Reply {
   Reply { lines: text.lines().map(line => "{line}") }
 }
 
-// What the nozzles beyond a second pump need at its outlet. If it's only there for its valve, more
-// than that may reach it.
-fn Hill.outlet_need(self, setup: Setup, gauges: Gauges) -> Int {
-  outlet = max(gauges.intake.flowing, setup.second * 1000)
-  var need = 0
-  for point, water in gauges.points {
-    if water.gpm > 0 and @is_beyond(setup.place, point) {
-      need = max(need, outlet - water.flowing + (@open_tip(point)?.needs else 0))
-    }
-  }
-
-  need
-}
-
-// Checks every figure in a reply. Returns its setup and its margin in whole psi, unless it refuses.
-fn check_figures(hill: Hill, reply: Reply) -> (Setup, Int)? {
-  // Something has to be in the way of one pump, unless the reply approves.
-  refusal = hill.refusal()
-  expect (refusal.size == 1) == (reply.lines[0] == "APPROVED 1")
+// Checks every figure in a reply. Returns its setup, unless it refuses.
+fn check_figures(hill: Hill, reply: Reply) -> Setup? {
+  // Something has to be in the way, unless the reply approves. It may approve all the same, if one
+  // pump can be turned up to help another.
+  refusal = hill.lay().refusal()
+  is_approved = reply.lines[0] == "APPROVED 1"
+  expect (refusal.size == 1) == is_approved or (is_approved and hill.extras.size > 0)
   if reply.lines[0] == "REFUSED 1" {
     expect reply.lines == refusal
     return none
   }
 
-  setup = reply.setup()
-  var gauges = hill.blank_gauges(setup.place)
-  margin = hill.trial(setup, edit gauges)
-  expect margin >= 0 and reply.is_balanced()
-  expect reply.lines == hill.instructions(setup, gauges)
+  lay = reply.carried_out(hill).lay()
+  setup = reply.setup(lay)
+  margin = lay.trial(setup).margin
+  expect margin >= 0 and reply.is_balanced(lay.hill)
+  expect reply.lines == lay.instructions(setup)
 
-  // The pump that feeds the nozzles is set no higher than they need.
-  match setup.place {
-    :nowhere | :beside(_) =>
-      expect setup.first == 0 or not hill.is_safe(Setup { ..setup, first: setup.first - 1 })
-    :at(_) | :along(_, _) => {
-      need = hill.outlet_need(setup, gauges)
-      expect setup.second == if gauges.intake.flowing >= need { 0 } else { up(need) }
+  // No pump could be turned down, or stopped, without losing some margin.
+  expect setup.first == 0 or lay.trial(Setup { ..setup, first: setup.first - 1 }).margin < margin
+  for at, setting in setup.settings {
+    if setting == 0 { continue }
+    for lower in [0, setting - 1] {
+      var other = copy setup
+      other.settings[at] = lower
+      expect lay.trial(other).margin < margin
     }
   }
 
-  (setup, down(margin))
+  setup
 }
 
 // Checks the figures, and that no other setup would be better. Returns the kind of reply: its
 // second pump's place, or its last obstacle.
 fn compare_with_model(hill: Hill) -> Text {
   reply = ask(hill)
-  lone_setting = hill.lowest_lone_setting()
-  (setup, margin) = check_figures(hill, reply) else {
-    expect lone_setting is none and hill.best_setup() is none
-    return reply.lines[reply.lines.size - 1].cut(' ').0
-  }
-
-  if setup.place is :nowhere {
-    expect lone_setting == setup.first
+  setup = check_figures(hill, reply)
+  if hill.best_setup() is some((best, _)) {
+    expect reply.lines[0] == "APPROVED 1" and setup == best
     return "approved"
   }
 
-  (best, widest) = hill.best_setup() else panic("the reply's place is among the model's")
-  expect lone_setting is none and margin == widest and setup.first == best.first
+  (place, best) = hill.best_place() else {
+    expect reply.lines[0] == "REFUSED 1"
+    return reply.lines[reply.lines.size - 1].cut(' ').0
+  }
 
-  // Several ways of sharing the flow may be as good as each other.
-  expect setup == best or (setup.place is :beside(_) and best.place is :beside(_))
+  expect reply.place() == place and setup == best
   reply.line("place").words().list()[1]
 }
 
@@ -483,7 +584,7 @@ test "it agrees on hills where a second pump's valve may be all that's needed" {
     // One pump would do, but for the ridge.
     var level = copy hill
     level.legs[2].rise = 0
-    if is_proposed and level.lowest_lone_setting() is not none { valves += 1 }
+    if is_proposed and level.best_setup() is not none { valves += 1 }
   }
 
   expect valves >= 100
@@ -498,7 +599,7 @@ test "it agrees on lines that run on through points, of which many are couplings
 
     // The kinds differ only in name, which still starts the count again.
     hill.kit.kinds[0] = hill.kit.kinds[1]
-    if compare_with_model(hill) == "at" and ask(hill).setup().place is :at(point) {
+    if compare_with_model(hill) == "at" and ask(hill).place() is some(:at(point)) {
       if hill.along_line(point) > 0 { at_couplings += 1 }
     }
   }

@@ -13,12 +13,13 @@ data RunningPump { point: Text, level: F64 }
 fn weight_of(feet: Int) -> F64 { 0.434 * F64(feet) }
 
 // The height of each point that the reply names.
-fn heights(hill: Hill, reply: Reply) -> Map<Text, F64> {
+fn heights(hill: Hill) -> Map<Text, F64> {
   var by_name = Map<Text, F64>()
   for point in 0..=hill.legs.size { by_name[name(point)] = weight_of(hill.height(point)) }
-  if reply.setup().place is :along(end, distance) {
+  for extra in hill.extras {
+    :along(end, distance) = extra.place else continue
     leg = hill.legs[end - 1]
-    by_name["pump2"] = weight_of(hill.height(hill.start(end)))
+    by_name[extra.name] = weight_of(hill.height(hill.start(end)))
       + weight_of(leg.rise) * F64(distance) / F64(leg.length)
   }
 
@@ -26,12 +27,13 @@ fn heights(hill: Hill, reply: Reply) -> Map<Text, F64> {
 }
 
 fn full_hoses(hill: Hill, reply: Reply) -> List<FullHose> {
-  height = heights(hill, reply)
+  height = heights(hill)
   var hoses = List<FullHose>()
   for index, leg in hill.legs {
     (start, end) = (name(hill.start(index + 1)), name(index + 1))
-    var stops: List<Text> = [start, end]
-    if reply.setup().place is :along(point, _) and point == index + 1 { stops.insert(1, "pump2") }
+    var stops: List<Text> = [start]
+    for (_, extra) in hill.extras_along(index + 1) { stops.push(extra.name) }
+    stops.push(end)
     for at in 1..stops.size {
       (from, to) = (stops[at - 1], stops[at])
       hoses.push(FullHose {
@@ -48,13 +50,15 @@ fn full_hoses(hill: Hill, reply: Reply) -> List<FullHose> {
   hoses
 }
 
-// Water passes between any hoses that meet, but never back through the valve.
-fn can_pass(one: FullHose, other: FullHose, valve: Text?) -> Bool {
-  one.to == other.from or one.from == other.from or (one.from == other.to and valve != one.from)
+// Water passes between any hoses that meet, but never back through a valve.
+fn can_pass(one: FullHose, other: FullHose, valves: [Text]) -> Bool {
+  one.to == other.from
+    or one.from == other.from
+    or (one.from == other.to and not valves.has(one.from))
 }
 
 // The pressure at the bottom of each hose, once nothing moves.
-fn settle(hoses: [FullHose], pumps: [RunningPump], valve: Text?) -> List<F64> {
+fn settle(hoses: [FullHose], pumps: [RunningPump], valves: [Text]) -> List<F64> {
   var levels = hoses.map(hose => hose.high)
   for at, hose in hoses {
     for pump in pumps {
@@ -67,7 +71,7 @@ fn settle(hoses: [FullHose], pumps: [RunningPump], valve: Text?) -> List<F64> {
     is_settled = true
     for from, one in hoses {
       for to, other in hoses {
-        if levels[from] > levels[to] and can_pass(one, other, valve) {
+        if levels[from] > levels[to] and can_pass(one, other, valves) {
           levels[to] = levels[from]
           is_settled = false
         }
@@ -79,33 +83,42 @@ fn settle(hoses: [FullHose], pumps: [RunningPump], valve: Text?) -> List<F64> {
 }
 
 // Returns true if some hose bears more with every pump stopped than the first pump is set to.
-fn check_still_water(hill: Hill) -> Bool {
-  reply = ask(hill)
+fn check_still_water(asked: Hill) -> Bool {
+  reply = ask(asked)
   if reply.lines[0] == "REFUSED 1" { return false }
-  setup = reply.setup()
-  valve: Text? = match setup.place {
-    :nowhere | :beside(_) => none
-    :at(point) => name(point)
-    :along(_, _) => "pump2"
+  hill = reply.carried_out(asked)
+  first = F64(field(reply.line("pump"), "set"))
+  var pumps: List<RunningPump> = [RunningPump { point: "pump", level: first }]
+  var valves = List<Text>()
+  for extra in hill.extras {
+    point = match extra.place {
+      :beside => continue
+      :at(number) => name(number)
+      :along(_, _) => extra.name
+    }
+
+    valves.push(point)
+    setting = F64(field(reply.line_of(extra), "set"))
+    pumps.push(RunningPump { point, level: heights(hill)[point] + setting })
   }
 
-  var pumps: List<RunningPump> = [RunningPump { point: "pump", level: F64(setup.first) }]
-  if valve is some(point) {
-    pumps.push(RunningPump { point, level: heights(hill, reply)[point] + F64(setup.second) })
-  }
+  // Every choice of pumps that keep running, beginning with none.
+  var choices: List<List<RunningPump>> = [[]]
+  for pump in pumps { choices += choices.map(running => running + [pump]) }
 
   hoses = full_hoses(hill, reply)
-  outcomes = [pumps[..0], pumps[..1], pumps[1..], pumps[..]].map(on => settle(hoses, on, valve))
+  outcomes = choices.map(running => settle(hoses, running, valves))
   for at, hose in hoses {
     var peak = 0.0
     for outcome in outcomes { peak = max(peak, outcome[at]) }
 
-    // 1e-9 is for the floats' own error. The server may round up by 0.002, and then to a whole psi.
+    // 1e-9 is for the floats' own error. The server may round up by 0.001, by as much again for
+    // each pump in the line, and then to a whole psi.
     expect peak <= hose.rating + 1e-9
-    expect peak - 1e-9 <= hose.shown_peak < peak + 1.002
+    expect peak - 1e-9 <= hose.shown_peak < peak + 1.001 + 0.001 * F64(valves.size)
   }
 
-  outcomes[0].any(psi => psi > F64(setup.first))
+  outcomes[0].any(psi => psi > first)
 }
 
 test "whichever pumps stop, every hose holds, and the most that it bears is its peak" {
@@ -117,6 +130,21 @@ test "whichever pumps stop, every hose holds, and the most that it bears is its 
     hill = random_hill(edit rng, kit.scaled(feet, pressure, gpm: 1), max_legs: 7, scale: feet)
     for variant in [hill, hill.with_high_branches()] {
       if check_still_water(variant) { weighed_down += 1 }
+    }
+  }
+
+  expect weighed_down >= 100
+}
+
+test "the same goes for every choice of placed pumps that stop" {
+  set_time_limit(120s)
+  (feet, pressure) = each((1, 1), (7, 9))
+  var rng = random.new(10), weighed_down = 0
+  for index in 0..1250 {
+    kit = if index % 2 == 0 { round_kit() } else { random_kit(edit rng) }
+    hill = random_hill(edit rng, kit.scaled(feet, pressure, gpm: 1), max_legs: 7, scale: feet)
+    for variant in [hill.uphill(), hill.with_high_branches()] {
+      if check_still_water(variant.with_pumps(edit rng, 5)) { weighed_down += 1 }
     }
   }
 

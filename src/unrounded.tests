@@ -2,7 +2,7 @@
 // model rounds as the server does, so it can't tell whether a rounding is on the safe side.
 import random
 import ./hills { Hill, Kind, Model, Reading, name, random_hill, random_kit, round_kit }
-import ./model { Reply, Setup, ask, field }
+import ./model { Reply, ask, field }
 
 fn psi(thousandths: Int) -> F64 { F64(thousandths) / 1000.0 }
 
@@ -38,54 +38,68 @@ fn check_duty(pump: Model, added: F64, line: Str) {
   expect is_at_most(added + F64(reserve), on_line(pump.capacity, field(line, "gpm")))
 }
 
-fn Spot.boost(edit self, spare: Model, line: Str) {
+fn Spot.boost(edit self, pump: Model, line: Str) {
   setting = F64(field(line, "set"))
-  expect is_at_most(psi(spare.intake), @flowing) and field(line, "gpm") == @gpm
-  check_duty(spare, max(0.0, setting - @flowing), line)
+  expect field(line, "gpm") == @gpm
+  if @gpm == 0 {
+    expect setting == 0.0
+    return check_duty(pump, 0.0, line)
+  }
+
+  expect is_at_most(psi(pump.intake), @flowing)
+  check_duty(pump, max(0.0, setting - @flowing), line)
   @flowing = max(@flowing, setting)
   @standing = max(@standing, setting)
 }
 
 // Follows the water on from a point.
-fn follow(hill: Hill, reply: Reply, setup: Setup, point: Int, take spot: Spot) {
+fn follow(hill: Hill, reply: Reply, point: Int, take spot: Spot) {
   if hill.open_tip(point) is some(tip) {
     expect is_at_most(psi(tip.needs), spot.flowing)
     expect is_at_most(F64(field(reply.line("nozzle {point}"), "psi")), spot.flowing)
   }
 
-  spare = hill.kit.models[hill.spare]
-  if setup.place == :at(point) { spot.boost(spare, reply.line("pump2")) }
+  if hill.extra_at(:at(point)) is some(extra) {
+    spot.boost(hill.kit.models[extra.model], reply.line_of(extra))
+  }
+
   for index, leg in hill.legs {
     next = index + 1
     if hill.start(next) != point { continue }
     kind = hill.kit.kinds[leg.kind]
     grade = F64(leg.rise) / F64(leg.length)
     var branch = Spot { ..spot, gpm: hill.gpm(next) }
-    if setup.place is :along(end, distance) and end == next {
-      branch.run(kind, distance, grade, reply.line("hose {name(point)} pump2"))
-      branch.boost(spare, reply.line("pump2"))
-      branch.run(kind, leg.length - distance, grade, reply.line("hose pump2 {next}"))
-    } else {
-      branch.run(kind, leg.length, grade, reply.line("hose {name(point)} {next}"))
+    var from = name(point), covered = 0
+    for (distance, extra) in hill.extras_along(next) {
+      branch.run(kind, distance - covered, grade, reply.line("hose {from} {extra.name}"))
+      branch.boost(hill.kit.models[extra.model], reply.line_of(extra))
+      from = extra.name
+      covered = distance
     }
 
-    follow(hill, reply, setup, next, branch)
+    branch.run(kind, leg.length - covered, grade, reply.line("hose {from} {next}"))
+    follow(hill, reply, next, branch)
   }
 }
 
 // Returns true if the reply puts a second pump between two whole feet of height.
-fn check_on_the_hill(hill: Hill) -> Bool {
-  reply = ask(hill)
+fn check_on_the_hill(asked: Hill) -> Bool {
+  reply = ask(asked)
   if reply.lines[0] == "REFUSED 1" { return false }
-  setup = reply.setup()
-  setting = F64(setup.first)
+  hill = reply.carried_out(asked)
+  setting = F64(field(reply.line("pump"), "set"))
   check_duty(hill.kit.models[hill.pump], setting, reply.line("pump"))
-  if setup.place is :beside(_) {
-    check_duty(hill.kit.models[hill.spare], setting, reply.line("pump2"))
+  if hill.extra_at(:beside) is some(twin) {
+    line = reply.line_of(twin)
+    check_duty(
+      hill.kit.models[twin.model],
+      if field(line, "gpm") == 0 { 0.0 } else { setting },
+      line,
+    )
   }
 
-  follow(hill, reply, setup, 0, Spot { gpm: hill.gpm(0), flowing: setting, standing: setting })
-  setup.place is :along(end, distance)
+  follow(hill, reply, 0, Spot { gpm: hill.gpm(0), flowing: setting, standing: setting })
+  reply.place() is some(:along(end, distance))
     and hill.legs[end - 1].rise * distance % hill.legs[end - 1].length != 0
 }
 
@@ -97,6 +111,21 @@ test "with nothing rounded, a plan is still safe, and no figure in it promises t
     kit = if index % 2 == 0 { round_kit() } else { random_kit(edit rng) }
     hill = random_hill(edit rng, kit.scaled(feet, pressure, gpm: 1), scale: feet)
     if check_on_the_hill(hill) { between_feet += 1 }
+  }
+
+  expect between_feet >= 100
+}
+
+test "the same goes for a plan with up to eight placed pumps" {
+  set_time_limit(120s)
+  (feet, pressure) = each((1, 1), (9, 7))
+  var rng = random.new(11), between_feet = 0
+  for index in 0..3500 {
+    kit = if index % 2 == 0 { round_kit() } else { random_kit(edit rng) }
+    hill = random_hill(edit rng, kit.scaled(feet, pressure, gpm: 1), scale: feet)
+    for variant in [hill, hill.uphill()] {
+      if check_on_the_hill(variant.with_pumps(edit rng, 8)) { between_feet += 1 }
+    }
   }
 
   expect between_feet >= 100
