@@ -200,6 +200,7 @@ fn Search.go_on(edit self, lay: Lay, at: Int, margin: Int) {
   )
   if water.margin < 0 { return }
   for setting in 0..=(if node.extra is none or node.gpm == 0 { 0 } else { highest_rating }) {
+    if 0 < setting * 1000 <= water.flowing { continue }  // It would add nothing, just as at 0.
     @setup.settings[at] = setting
     @leaving[at] = lay.boost(node, water, setting)
     @go_on(lay, at + 1, min(margin, @leaving[at].margin))
@@ -607,6 +608,34 @@ test "it agrees on lines that run on through points, of which many are couplings
   expect at_couplings >= 5
 }
 
+test "it agrees on hills with placed pumps, which also get every kind of reply" {
+  set_time_limit(120s)
+  is_uphill = each(false, true)
+  var rng = random.new(12), kinds = Map<Text, Int>()
+  for index in 0..1500 {
+    kit = if index % 2 == 0 { round_kit() } else { random_kit(edit rng) }
+    var hill = random_hill(edit rng, kit)
+    if is_uphill { hill = hill.uphill() }
+    if index % 3 == 0 { hill = hill.in_half_sections() }
+    kinds.increment(compare_with_model(hill.with_pumps(edit rng, 3)))
+  }
+
+  expect kinds.keys().sorted() == every_kind_of_reply
+}
+
+test "it agrees where placed pumps' valves hold back a ridge's water" {
+  set_time_limit(120s)
+  var rng = random.new(13), saved = 0
+  for index in 0..500 {
+    kit = if index % 2 == 0 { round_kit() } else { random_kit(edit rng) }
+    hill = random_camp_below_ridge(edit rng, kit)
+    is_approved = compare_with_model(hill.with_pumps(edit rng, 3)) == "approved"
+    if is_approved and hill.best_setup() is none { saved += 1 }
+  }
+
+  expect saved >= 20
+}
+
 test "it agrees where rounding a second pump's setting up would cost it a psi of reserve" {
   legs: List<Leg> = [
     Leg { back: 0, kind: 0, length: 84, rise: -13, tip: 0, is_open: true },
@@ -618,11 +647,19 @@ test "it agrees where rounding a second pump's setting up would cost it a psi of
 }
 
 // Such hills have too many setups to try, so this doesn't show that the place is the best.
-fn check_large_hills(count: Int, max_legs: Int, feet: Int, psi: Int, gpm: Int) {
+fn check_large_hills(
+  count: Int,
+  max_legs: Int,
+  feet: Int,
+  psi: Int,
+  gpm: Int,
+  max_placed: Int = 0,
+) {
   var rng = random.new(3), verdicts = Map<Text, Int>()
   for _ in 0..count {
     kit = random_kit(edit rng).scaled(feet, psi, gpm)
-    hill = random_hill(edit rng, kit, max_legs, feet)
+    var hill = random_hill(edit rng, kit, max_legs, feet)
+    if max_placed > 0 { hill = hill.with_pumps(edit rng, max_placed) }
     reply = ask(hill)
     _ = check_figures(hill, reply)
     verdicts.increment(reply.lines[0])
@@ -644,4 +681,9 @@ test "the figures are right on hills with very many branches" {
 test "the figures are right with huge lengths, heights and pressures" {
   set_time_limit(120s)
   check_large_hills(100, max_legs: 5, feet: 125, psi: 131, gpm: 2)
+}
+
+test "the figures are right on hills of a real size, with up to eight placed pumps" {
+  set_time_limit(120s)
+  check_large_hills(600, max_legs: 25, feet: 7, psi: 9, gpm: 7, max_placed: 8)
 }

@@ -190,3 +190,63 @@ test "a placed pump's missing model is named once, after the first pump's and th
     "placed c mark-9 between pump top distance=0",
   ]) == ["UNKNOWN 6", "pump steam", "pump hand", "pump mark-9", "hose 3"]
 }
+
+// The first pump has to give 14 + 86.8 + 10 psi. Then low needs 28 + 217 + 10, and gets 10.2.
+test "a refusal lists the first pump, the others in the request's order, and then the hoses" {
+  expect reply_to([
+    "PLAN 7 mini",
+    "hose pump road 1.5 1000 200",
+    "hose road top 1.5 4000 1200",
+    "nozzle top fog-20 open",
+    "placed high mini between road top distance=2000",
+    "placed low mini at road",
+  ])
+    == [
+      "REFUSED 7",
+      "pump-short mini gpm=20 needs=111 gives=100",
+      "pump-short mini gpm=20 needs=335 gives=100 name=high",
+      "pump-short mini gpm=20 needs=245 gives=100 name=low",
+      "hose-bursts high top peak=345 rated=300",
+    ]
+}
+
+test "a pump that could be left stopped still has to pass the flow, as a split hose does" {
+  (kind, obstacle) = each(("2.5", "pump-flow mini gpm=60 name=x"), ("1", "hose-flow pump x gpm=60"))
+  expect reply_to([
+    "PLAN 7 engine",
+    "hose pump a {kind} 100 0",
+    "nozzle a fog-60 open",
+    "placed x mini between pump a distance=0",
+  ]) == ["REFUSED 7", obstacle]
+}
+
+test "two pumps side by side that can't carry the flow are refused for the first one's table" {
+  expect reply_to([
+    "PLAN 7 mini",
+    "hose pump a 1.5 100 0",
+    "hose pump b 1.5 100 0",
+    "nozzle a fog-60 open",
+    "nozzle b fog-60 open",
+    "placed twin mini beside pump",
+  ]) == ["REFUSED 7", "pump-flow mini gpm=120"]
+}
+
+// Each 100 feet costs 13.35 psi, so a pump is needed every 2,000 feet.
+fn long_climb(pumps: Int) -> List<Text> {
+  feet = 2000 * (pumps + 2)
+  var lines: List<Text> = [
+    "PLAN 7 portable",
+    "hose pump top 1 {feet - 400} {(feet - 400) / 4}",
+    "nozzle top tip-10 open",
+  ]
+  for at in 1..=pumps {
+    lines.push("placed p{at} portable between pump top distance={2000 * at}")
+  }
+
+  reply_to(lines.map(line => line[..]))
+}
+
+test "with seven pumps placed an eighth is proposed, but with eight nothing is" {
+  expect long_climb(7).has("place between pump top distance=15900 height=3975")
+  expect long_climb(8)[0] == "REFUSED 7"
+}
