@@ -5,6 +5,7 @@ import pathlib
 import select
 import socket
 import subprocess
+import time
 
 PORT = int(os.environ["PORT"])
 SAMPLE_TABLES = pathlib.Path(__file__).resolve().parent.parent / "sample-tables.json"
@@ -38,6 +39,26 @@ def largest_request():
     lines += [f"hose {points[i]} {points[i + 1]} 2.5 500 {i // 4}" for i in range(200)]
     lines += ["nozzle point-200 mop-5 open"]
     return "\n".join(lines).ljust(8192)
+
+
+def largest_with_pumps(count):
+    """As much hose up a long climb, which takes nine pumps, with some of them in place."""
+    points = ["pump"] + [f"p{number}" for number in range(1, 201)]
+    lines = ["PLAN large portable"]
+    lines += [f"hose {points[i]} {points[i + 1]} 2.5 500 {i * 19}" for i in range(200)]
+    lines += ["nozzle p200 mop-5 open"]
+    for at in range(22, 22 * count + 1, 22):
+        lines += [f"placed x{at} portable between p{at} p{at + 1} distance=7"]
+    return "\n".join(lines).ljust(8192)
+
+
+def check_largest_with_pumps():
+    """With seven placed, every coupling is tried for one more. Eight will do."""
+    for count, verdict in [(7, "SECOND-PUMP"), (8, "APPROVED")]:
+        start = time.monotonic()
+        reply = ask(largest_with_pumps(count))
+        assert time.monotonic() - start < 1
+        assert reply.startswith(f"{verdict} large\n"), reply
 
 
 def check_bad_tables():
@@ -76,6 +97,7 @@ check_bad_tables()
 with subprocess.Popen(command(SAMPLE_TABLES), stdout=subprocess.PIPE, text=True) as server:
     try:
         assert server.stdout.readline() == f"listening on 127.0.0.1:{PORT}\n"
+        check_largest_with_pumps()
         check_requests()
         check_flood()
         server.terminate()
