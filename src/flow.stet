@@ -26,6 +26,18 @@ pub spec fn carried(points: [Point], gpm: [Gpm], from: Int, to: Int) -> Int {
   }
 }
 
+// No flow is negative, and each is at least its own nozzle's and that of any stretch that it feeds.
+spec fn gathers(points: [Point], gpm: [Gpm], first: Int) -> Bool {
+  gpm.size == points.size and every at, point in points {
+    gpm[at] >= (point.open_nozzle?.gpm else 0)
+      and if at >= first and point.feed is some(feed) {
+        feed.from < at and gpm[feed.from] >= gpm[at]
+      } else {
+        true
+      }
+  }
+}
+
 // The lists have an item for each point, which is about the stretch that feeds it. So gpm[0] is the
 // demand on the pump.
 pub type Flow {
@@ -37,6 +49,7 @@ pub type Flow {
 
   // The flow into every point equals the flow out.
   claim every at in 0..@gpm.size { @gpm[at] == outflow(@layout.points, @gpm, at) }
+  claim gathers(@layout.points, @gpm, 0)
 
   // Each stretch loses what its table says, for its length and its flow.
   claim every at, point in @layout.points {
@@ -99,11 +112,13 @@ pub fn Flow.through(take layout: Layout) -> Flow {
 fn inflows(layout: Layout) -> List<Gpm> {
   claim result.size == layout.points.size
   claim every at in 0..result.size { result[at] == outflow(layout.points, result, at) }
+  claim gathers(layout.points, result, 0)
 
   points = layout.points
   var gpm: List<Gpm> = points.map(point => point.open_nozzle?.gpm else 0)
   for at in reverse 0..points.size {
     invariant every each in 0..points.size { gpm[each] == outflow_from(points, gpm, each, at) }
+    invariant gathers(points, gpm, at)
 
     spec before = gpm
     if points[at].feed is some(feed) { gpm[feed.from] += gpm[at] }

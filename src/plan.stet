@@ -41,41 +41,51 @@ pub spec fn hoses_hold(plan: Plan, psi: [Psi]) -> Bool {
     if point.feed is some(feed) {
       sent_on(plan.pumping, feed.from, psi[feed.from]) <= feed.hose.rated_psi
         and psi[at] <= feed.hose.rated_psi
-        and weighs_at_most(plan, feed, at, feed.hose.rated_psi)
+        and weighs_at_most(plan.flow.layout, feed, at, feed.hose.rated_psi.units)
     }
   }
 }
 
 // No water that bears on `feed`, which ends at the point `at`, puts more than `limit` on either
-// end.
-spec fn weighs_at_most(plan: Plan, feed: Stretch, at: Int, limit: Psi) -> Bool {
-  points = plan.flow.layout.points
+// end. That's in thousandths of a psi.
+spec fn weighs_at_most(layout: Layout, feed: Stretch, at: Int, limit: Int) -> Bool {
+  points = layout.points
   0 <= at < points.size and feed.from < points.size and every source, point in points {
-    if bears_on(plan.flow.layout, source, at) {
-      point.elevation.most.units - points[feed.from].elevation.least.units <= limit.units
-        and point.elevation.most.units - points[at].elevation.least.units <= limit.units
+    if bears_on(layout, source, at) {
+      point.elevation.most.units - points[feed.from].elevation.least.units <= limit
+        and point.elevation.most.units - points[at].elevation.least.units <= limit
     }
   }
 }
 
-pub spec fn can_add(pump: Pump, gpm: Gpm, from: Psi, to: Psi) -> Bool {
-  pump.capacity_at(gpm) is some(most) and to - from <= most
+// The pump can add so many thousandths of a psi at this flow.
+pub spec fn can_add(pump: Pump, gpm: Int, units: Int) -> Bool {
+  pump.capacity_at(gpm) is some(most) and units <= most.units
 }
 
-// Each pump that water flows through is within its table.
+// The pumps at the water can give so many, if one beside the first takes `share` of the flow.
+pub spec fn can_supply(flow: Flow, share: Gpm, units: Int) -> Bool {
+  demand = flow.gpm[0]
+  if share == 0 { return can_add(flow.layout.pump, demand, units) }
+  twin = flow.layout.twin else return false
+  0 < share < demand
+    and can_add(flow.layout.pump, demand - share, units)
+    and can_add(twin.model, share, units)
+}
+
+// What a pump in the line adds at a point, in thousandths of a psi.
+pub spec fn added_at(plan: Plan, at: Int) -> Int {
+  arriving = plan.flowing.get(at) else return 0
+  sent_on(plan.pumping, at, arriving).units - arriving.units
+}
+
+// Each pump that water flows through is fed, and is within its table.
 pub spec fn pumps_cope(plan: Plan) -> Bool {
-  layout = plan.flow.layout
-  gpm = plan.flow.gpm
-  share = plan.pumping.share
   feeds_pumps(plan)
-    and can_add(layout.pump, gpm[0] - share, 0, plan.flowing[0])
-    and (share == 0
-      or (0 < share < gpm[0]
-        and layout.twin is some(twin)
-        and can_add(twin.model, share, 0, plan.flowing[0])))
-    and every at, point in layout.points {
-      if point.relay is some(relay) and gpm[at] > 0 {
-        can_add(relay.model, gpm[at], plan.flowing[at], sent_on(plan.pumping, at, plan.flowing[at]))
+    and can_supply(plan.flow, plan.pumping.share, plan.flowing[0].units)
+    and every at, point in plan.flow.layout.points {
+      if point.relay is some(relay) and plan.flow.gpm[at] > 0 {
+        can_add(relay.model, plan.flow.gpm[at], added_at(plan, at))
       }
     }
 }
@@ -145,12 +155,16 @@ fn Plan.starves_a_point(self) -> Bool {
   any at, psi in @flowing { need(@flow, at) is some(least) and psi < least }
 }
 
+pub spec fn bears_at_most(plan: Plan, feed: Stretch, at: Int, limit: Int) -> Bool {
+  highest_in(plan, plan.standing, feed, at).units <= limit
+    and weighs_at_most(plan.flow.layout, feed, at, limit)
+}
+
 // The highest pressure in `feed`, which is the stretch that ends at the point `at`.
 pub fn Plan.peak(self, feed: Stretch, at: Size) -> Psi {
   // It's the least figure that covers both the running pumps and the water above.
-  claim every limit: Psi {
-    (result <= limit)
-      == (highest_in(self, @standing, feed, at) <= limit and weighs_at_most(self, feed, at, limit))
+  claim every limit: Int {
+    (result.units <= limit) == bears_at_most(self, feed, at, limit)
   }
 
   points = @flow.layout.points
@@ -318,21 +332,27 @@ pub fn Plan.weakest_nozzle(self) -> Size? {
 
 // Every pump and every hose has at least `margin` whole psi to spare.
 pub spec fn leaves(plan: Plan, margin: Int) -> Bool {
-  has_reserve(plan.first_duty(), margin)
-    and has_reserve(plan.twin_duty(), margin)
-    and every at, point in plan.flow.layout.points {
-      has_reserve(plan.relay_duty(at), margin)
-        and if point.feed is some(feed) {
-          plan.hose_margin(feed, at).units >= margin * 1000
-        } else {
-          true
-        }
-    }
+  spare = margin * 1000
+  share = plan.pumping.share
+  can_supply(plan.flow, share, plan.flowing[0].units + spare)
+    and (if share == 0 and plan.flow.layout.twin is some(idle) {
+      can_add(idle.model, 0, spare)
+    } else {
+      true
+    })
+    and every at in 0..plan.flowing.size { has_spare_at(plan, at, spare) }
 }
 
-spec fn has_reserve(duty: Duty?, margin: Int) -> Bool {
-  asked = duty else return true
-  asked.capacity is some(most) and most.units - asked.added.units >= margin * 1000
+// The same for any pump at a point and the hose that feeds it, in thousandths of a psi.
+pub spec fn has_spare_at(plan: Plan, at: Int, spare: Int) -> Bool {
+  point = plan.flow.layout.points.get(at) else return true
+  if point.relay is some(relay)
+      and not can_add(relay.model, plan.flow.gpm[at], added_at(plan, at) + spare) {
+    return false
+  }
+
+  feed = point.feed else return true
+  bears_at_most(plan, feed, at, feed.hose.rated_psi.units - spare)
 }
 
 // The whole psi to spare, in whichever pump or hose is nearest its limit.
@@ -341,7 +361,13 @@ pub fn Safe.margin(self) -> Int {
 
   var least = @plan.first_duty().safe_reserve()
   if @plan.twin_duty() is some(duty) { least = min(least, duty.safe_reserve()) }
+  spec at_water = least
   for at, point in @plan.flow.layout.points {
+    invariant every spare: Int {
+      (spare <= least.units)
+        == (spare <= at_water.units and every each in 0..at { has_spare_at(@plan, each, spare) })
+    }
+
     if @plan.relay_duty(at) is some(duty) { least = min(least, duty.safe_reserve()) }
     if point.feed is some(feed) { least = min(least, @plan.hose_margin(feed, at)) }
   }

@@ -274,6 +274,8 @@ fn Request.place_between(self, from: Str, to: Str, distance_word: Str) -> Place 
 }
 
 fn Request.add_placed(edit self, name: Str, model: Str, place: Place) {
+  proved require is_among(@hoses, place)
+
   if @placed.size >= max_placed { fail Invalid { reason: "over {max_placed} placed pumps" } }
   @check_unused(name)
   if @placed.first_where(pump => pump.place == place) is some(other) {

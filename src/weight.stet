@@ -20,10 +20,27 @@ pub spec fn bears_on(layout: Layout, source: Int, at: Int) -> Bool {
   }
 }
 
-// For each point, the last pump in the line that its water comes through.
-pub fn last_valves(layout: Layout) -> List<Size?> {
+// For each point, `valves` has the last pump in the line that its water comes through. The others
+// that it comes through are those before that one.
+spec fn are_last_valves(layout: Layout, valves: [Size?]) -> Bool {
+  valves.size <= layout.points.size and every at, last in valves {
+    (if last is some(valve) { valve < at and layout.points[valve].relay is not none } else { true })
+      and every other, point in layout.points {
+        if point.relay is not none {
+          is_beyond(layout, other, at)
+            == (last is some(valve) and (other == valve or is_beyond(layout, other, valve)))
+        }
+      }
+  }
+}
+
+fn last_valves(layout: Layout) -> List<Size?> {
+  claim result.size == layout.points.size and are_last_valves(layout, result)
+
   var valves = List<Size?>()
-  for point in layout.points {
+  for at, point in layout.points {
+    invariant valves.size == at and are_last_valves(layout, valves)
+
     valves.push(match point.feed {
       some(feed) if layout.points[feed.from].relay is not none => feed.from
       some(feed) => valves[feed.from]
@@ -59,6 +76,22 @@ pub fn water_tops(layout: Layout) -> List<Psi> {
   var nearest = points[0].elevation.most
   var highest = points.map(point => point.elevation.most)
   for at, point in points {
+    invariant highest.size == points.size
+    invariant every source in 0..at {
+      points[source].elevation.most
+        <= if valves[source] is some(valve) { highest[valve] } else { nearest }
+    }
+
+    invariant any source, last in valves {
+      last is none and points[source].elevation.most == nearest
+    }
+
+    invariant every valve, top in highest {
+      any source, last in valves {
+        (source == valve or last == valve) and points[source].elevation.most == top
+      }
+    }
+
     match valves[at] {
       some(valve) => highest[valve] = max(highest[valve], point.elevation.most)
       none => nearest = max(nearest, point.elevation.most)
@@ -66,9 +99,47 @@ pub fn water_tops(layout: Layout) -> List<Psi> {
   }
 
   var tops = List<Psi>()
-  for last in valves {
+  for at, last in valves {
+    invariant tops.size == at and every each, top in tops { is_top(layout, each, top) }
+
+    prove every source in 0..points.size {
+      bears_on(layout, source, at)
+        == (valves[source] == last or (last is some(valve) and bears_on(layout, source, valve)))
+    } by {
+      bears_by_last_valve(layout, valves, source, at)
+    }
+
     tops.push(if last is some(valve) { max(tops[valve], highest[valve]) } else { nearest })
   }
 
   tops
+}
+
+// The water on a hose is from behind the same pump, or else it bears on that pump's intake.
+proof fn bears_by_last_valve(layout: Layout, valves: [Size?], source: Int, at: Int) {
+  require valves.size == layout.points.size, are_last_valves(layout, valves)
+  require 0 <= source < valves.size, 0 <= at < valves.size
+  claim bears_on(layout, source, at)
+    == (valves[source] == valves[at]
+      or (valves[at] is some(valve) and bears_on(layout, source, valve)))
+
+  near = valves[source] else return
+  far = valves[at] else return
+  prove is_beyond(layout, near, source)
+  prove every valve in 0..valves.size {
+    if is_beyond(layout, valve, near) and is_beyond(layout, near, far) {
+      is_beyond(layout, valve, far)
+    }
+  } by {
+    beyond_carries_on(layout, valve, near, far)
+  }
+}
+
+proof fn beyond_carries_on(layout: Layout, first: Int, second: Int, third: Int) {
+  require is_beyond(layout, first, second), is_beyond(layout, second, third)
+  decreases max(third, 0)
+  claim is_beyond(layout, first, third)
+
+  feed = layout.points.get(third)?.feed else return
+  if feed.from != second { beyond_carries_on(layout, first, second, feed.from) }
 }
