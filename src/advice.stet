@@ -3,7 +3,7 @@ import ./flow { Flow, Overflow }
 import ./layout { Layout }
 import ./plan { Plan, Safe, hoses_hold, leaves, pumps_cope }
 import ./second_pump { adds_a_pump }
-import ./settings { delivers, is_no_higher }
+import ./settings { delivers, is_no_higher, meets, safe_is_a_margin }
 import ./share { best_share }
 
 // A refusal holds what the pumps in place would have had to do, to show what's in the way.
@@ -28,16 +28,29 @@ pub fn advise(layout: Layout) -> Advice {
   // If the pumps in place can do the job at any settings, the layout is approved. No settings leave
   // a wider margin, and none that leave the same are lower.
   claim every other: Safe {
-    if other.plan.flow.layout == layout {
+    if other.plan.flow.layout == layout { result is :approved(_) }
+  }
+
+  claim every other: Safe, margin: Size {
+    if other.plan.flow.layout == layout and leaves(other.plan, margin) {
       result is :approved(safe)
-        and other.margin() <= safe.margin()
-        and (other.margin() < safe.margin() or is_no_higher(safe.plan, other.plan))
+        and leaves(safe.plan, margin)
+        and (leaves(safe.plan, margin + 1) or is_no_higher(safe.plan, other.plan))
     }
   }
 
   flow = Flow.through(layout) catch problem { return :overflow(problem) }
   share = best_share(flow)
+  prove every other: Safe {
+    if other.plan.flow.layout == layout { meets(other.plan, flow, 0) }
+  } by {
+    safe_is_a_margin(other.plan)
+  }
+
   if settings.best_plan(flow, share) is some(safe) { return :approved(safe) }
   if second_pump.best_plan(flow, share) is some(safe) { return :second_pump(safe) }
-  :refused(settings.lowest_plan(flow, share, none))
+  least = settings.lowest_plan(flow, share, none)
+  proof safe_is_a_margin(least)
+  prove not meets(least, flow, 0)
+  :refused(least)
 }

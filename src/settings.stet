@@ -1,9 +1,14 @@
 // Chooses the settings for the pumps that a layout has. Of all safe whole settings, it takes those
 // with the widest margin, and of those the lowest, working outward from the water.
+part proofs/settings
+
 import ./flow { Flow }
-import ./layout { Layout }
+import ./layout { Layout, Stretch }
 import ./plan { Plan, Safe, feeds_pumps, leaves, need, serves_nozzles }
-import ./pressure { Pumping, flowing_drops, standing_drops }
+import ./plan { added_at, bears_at_most, can_add, can_supply, has_spare_at, hoses_hold, pumps_cope }
+import ./pressure { Pumping, are_pressures, flowing_drops, sent_on, standing_drops }
+import ./share { is_best_share }
+import ./tables { more_flow_gets_less_pressure }
 import ./units { Gpm, Psi, Setting, round_up }
 
 // No pump is set higher than in `other`, unless one that's nearer the water is set differently.
@@ -15,13 +20,53 @@ pub spec fn is_no_higher(plan: Plan, other: Plan) -> Bool {
   }
 }
 
+// Every open nozzle is served and every pump is fed, whether or not the equipment can take it.
+pub spec fn delivers(plan: Plan) -> Bool { serves_nozzles(plan) and feeds_pumps(plan) }
+
+// The plan does that for this flow, and leaves any margin that's given.
+pub spec fn meets(plan: Plan, flow: Flow, margin: Size?) -> Bool {
+  plan.flow == flow
+    and delivers(plan)
+    and if margin is some(psi) { leaves(plan, psi) } else { true }
+}
+
 // None if no safe settings leave a margin of at least `least`.
 pub fn best_plan(flow: Flow, share: Gpm, least: Size = 0) -> Safe? {
   claim if result is some(safe) { safe.plan.flow == flow and safe.plan.pumping.share == share }
 
+  // If any settings leave some margin, these leave more, or else the same and are no higher.
+  claim every other: Plan, margin: Size {
+    if is_best_share(flow, share) and margin >= least and meets(other, flow, margin) {
+      result is some(safe)
+        and leaves(safe.plan, margin)
+        and (leaves(safe.plan, margin + 1) or is_no_higher(safe.plan, other))
+    }
+  }
+
   // Each round asks for a psi more than the last one found, and no table goes past 10,000.
   var best: Safe? = none, wanted = least
-  while Safe.of(lowest_plan(flow, share, wanted)) is some(safe) {
+  loop {
+    invariant if best is some(safe) {
+      safe.plan.flow == flow
+        and safe.plan.pumping.share == share
+        and wanted > least
+        and leaves(safe.plan, wanted - 1)
+        and every other: Plan {
+          if meets(other, flow, wanted - 1) { is_no_higher(safe.plan, other) }
+        }
+    } else {
+      wanted == least
+    }
+
+    plan = lowest_plan(flow, share, wanted)
+    prove every other: Plan, margin: Size {
+      if margin >= wanted and meets(other, flow, margin) { meets(other, flow, wanted) }
+    } by {
+      leaves_less(other, margin, wanted)
+    }
+
+    proof any_margin_is_safe(plan, wanted)
+    safe = Safe.of(plan) else break
     margin = safe.margin()
     if margin < wanted { break }
     wanted = margin + 1
@@ -31,47 +76,86 @@ pub fn best_plan(flow: Flow, share: Gpm, least: Size = 0) -> Safe? {
   best
 }
 
-// Every open nozzle is served and every pump is fed, whether or not the equipment can take it.
-pub spec fn delivers(plan: Plan) -> Bool { serves_nozzles(plan) and feeds_pumps(plan) }
-
 // The lowest settings that deliver the water. With a `margin`, each pump also feeds those beyond it
 // hard enough for them to leave that margin. Without one, it serves only what it feeds directly.
 pub fn lowest_plan(flow: Flow, share: Gpm, margin: Size?) -> Plan {
   claim result.flow == flow and result.pumping.share == share and delivers(result)
-
-  drops = flowing_drops(flow)
-  (setting, outlets) = needs(flow, drops, margin)
-  var relays = List<Setting>(), sent = List<Psi>()
-  for at, point in flow.layout.points {
-    arriving = if point.feed is some(feed) { sent[feed.from] - drops[at] } else { Psi(setting) }
-    is_running = flow.gpm[at] > 0 and arriving < outlets[at]
-    relays.push(if is_running { round_up(outlets[at]) } else { 0 })
-    sent.push(if is_running { Psi(relays[at]) } else { arriving })
+  claim every other: Plan {
+    if meets(other, flow, margin) { is_no_higher(result, other) }
   }
 
-  Plan(flow, Pumping { setting, share, relays })
+  claim every other: Plan {
+    if is_best_share(flow, share) and meets(other, flow, margin) { meets(result, flow, margin) }
+  }
+
+  drops = flowing_drops(flow)
+  needs = needs_of(flow, drops, margin)
+  var pumping = Pumping { setting: needs.first, share }, psi = List<Psi>()
+  for at, point in flow.layout.points {
+    invariant pumping.setting == needs.first and pumping.share == share
+    invariant psi.size == at and pumping.relays.size == at
+    invariant every each, arriving in psi {
+      is_set_for(flow, needs, pumping, each, arriving) and match flow.layout.points[each].feed {
+        some(feed) => arriving == sent_on(pumping, feed.from, psi[feed.from]) - drops[each]
+        none => arriving.units == needs.first * 1000
+      }
+    }
+
+    psi.push(match point.feed {
+      some(feed) => pumping.leaving(feed.from, psi[feed.from]) - drops[at]
+      none => Psi(needs.first)
+    })
+
+    is_running = flow.gpm[at] > 0 and psi[at] < needs.outlets[at]
+    pumping.relays.push(if is_running { round_up(needs.outlets[at]) } else { 0 })
+  }
+
+  plan = Plan(flow, pumping)
+  prove every at in 0..psi.size { plan.flowing[at] == psi[at] }
+  prove follows(plan, drops, needs, margin)
+  proof delivers_all(plan, drops, needs, margin)
+  prove every other: Plan {
+    if meets(other, flow, margin) {
+      is_no_higher(plan, other) and (meets(plan, flow, margin) or not is_best_share(flow, share))
+    }
+  } by {
+    is_as_good(plan, drops, needs, margin, other)
+  }
+
+  plan
 }
 
-// Works back from the nozzles, to the first pump's lowest setting and the least pressure that has
-// to leave each point.
-fn needs(flow: Flow, drops: [Psi], margin: Size?) -> (Setting, List<Psi>) {
+// The first pump's lowest setting, and the least and the most pressure that may leave each point.
+data Needs { first: Setting, outlets: List<Psi>, ceilings: List<Psi?> }
+
+// Works back from the nozzles.
+fn needs_of(flow: Flow, drops: [Psi], margin: Size?) -> Needs {
+  require drops.size == flow.gpm.size
+  claim are_needs(flow, drops, result, margin, 0)
+  claim are_ceilings(flow.layout, standing_drops(flow.layout), result.ceilings, 0)
+
   points = flow.layout.points
-  ceilings = ceilings_of(flow.layout)
-  var first: Setting = 0, outlets: List<Psi> = List.filled(points.size, 0)
+  ceilings = ceilings_of(flow.layout, standing_drops(flow.layout))
+  var needs = Needs { first: 0, outlets: List.filled(points.size, 0), ceilings }
   for at, point in reverse points {
-    least = least_arriving(flow, at, outlets[at], ceilings[at], margin) else continue
+    invariant are_needs(flow, drops, needs, margin, at)
+
+    least = least_arriving(flow, at, needs.outlets[at], needs.ceilings[at], margin) else continue
     match point.feed {
-      some(feed) => outlets[feed.from] = max(outlets[feed.from], least + drops[at])
-      none => first = round_up(least)
+      some(feed) => needs.outlets[feed.from] = max(needs.outlets[feed.from], least + drops[at])
+      none => needs.first = round_up(least)
     }
   }
 
-  (first, outlets)
+  needs
 }
 
 // The least pressure that has to arrive at a point, if `outlet` is to leave it. None if no water
 // has to get there.
 fn least_arriving(flow: Flow, at: Size, outlet: Psi, ceiling: Psi?, margin: Size?) -> Psi? {
+  claim (result is none) == (flow.gpm[at] == 0)
+  claim if result is some(least) { least.units == arrival(flow, at, outlet, ceiling, margin) }
+
   own = try need(flow, at)
   relay = flow.layout.points[at].relay else return max(own, outlet)
   fed = max(own, relay.model.min_intake_psi)
@@ -88,10 +172,14 @@ fn least_arriving(flow: Flow, at: Size, outlet: Psi, ceiling: Psi?, margin: Size
 
 // The most pressure that may leave each point, for every hose beyond it to hold once the nozzles
 // are shut. That passes on through any pump. None where no hose leaves.
-fn ceilings_of(layout: Layout) -> List<Psi?> {
-  drops = standing_drops(layout)
+fn ceilings_of(layout: Layout, drops: [Psi]) -> List<Psi?> {
+  require drops.size == layout.points.size
+  claim are_ceilings(layout, drops, result, 0)
+
   var ceilings: List<Psi?> = List.filled(layout.points.size, none)
   for at, point in reverse layout.points {
+    invariant are_ceilings(layout, drops, ceilings, at)
+
     feed = point.feed else continue
     rating = feed.hose.rated_psi
     own = min(rating, lower_of(rating, ceilings[at]) + drops[at])
