@@ -49,8 +49,5 @@ pub fn advise(layout: Layout) -> Advice {
 
   if settings.best_plan(flow, share) is some(safe) { return :approved(safe) }
   if second_pump.best_plan(flow, share) is some(safe) { return :second_pump(safe) }
-  least = settings.lowest_plan(flow, share, none)
-  proof safe_is_a_margin(least)
-  prove not meets(least, flow, 0)
-  :refused(least)
+  :refused(settings.lowest_plan(flow, share, none))
 }

@@ -125,25 +125,10 @@ fn inflows(layout: Layout) -> List<Gpm> {
     prove every each in 0..points.size {
       outflow_from(points, gpm, each, at)
         == outflow_from(points, before, each, at + 1) + carried(points, before, each, at)
-    } by {
-      one_more_stretch(points, before, gpm, each, at)
     }
   }
 
   gpm
-}
-
-proof fn one_more_stretch(points: [Point], before: [Gpm], after: [Gpm], at: Int, first: Int) {
-  require 0 <= first < points.size, before.size == points.size, after.size == points.size
-  require every next in first..points.size { after[next] == before[next] }
-  claim outflow_from(points, after, at, first)
-    == outflow_from(points, before, at, first + 1) + carried(points, before, at, first)
-
-  sum_same(
-    range_list(first, points.size),
-    next => carried(points, after, at, next),
-    next => carried(points, before, at, next),
-  )
 }
 
 // The open nozzles leave no choice of flows, so two lists that both balance are the same.

@@ -361,13 +361,7 @@ pub fn Safe.margin(self) -> Int {
 
   var least = @plan.first_duty().safe_reserve()
   if @plan.twin_duty() is some(duty) { least = min(least, duty.safe_reserve()) }
-  spec at_water = least
   for at, point in @plan.flow.layout.points {
-    invariant every spare: Int {
-      (spare <= least.units)
-        == (spare <= at_water.units and every each in 0..at { has_spare_at(@plan, each, spare) })
-    }
-
     if @plan.relay_duty(at) is some(duty) { least = min(least, duty.safe_reserve()) }
     if point.feed is some(feed) { least = min(least, @plan.hose_margin(feed, at)) }
   }

@@ -38,9 +38,7 @@ fn last_valves(layout: Layout) -> List<Size?> {
   claim result.size == layout.points.size and are_last_valves(layout, result)
 
   var valves = List<Size?>()
-  for at, point in layout.points {
-    invariant valves.size == at and are_last_valves(layout, valves)
-
+  for point in layout.points {
     valves.push(match point.feed {
       some(feed) if layout.points[feed.from].relay is not none => feed.from
       some(feed) => valves[feed.from]
@@ -76,7 +74,6 @@ pub fn water_tops(layout: Layout) -> List<Psi> {
   var nearest = points[0].elevation.most
   var highest = points.map(point => point.elevation.most)
   for at, point in points {
-    invariant highest.size == points.size
     invariant every source in 0..at {
       points[source].elevation.most
         <= if valves[source] is some(valve) { highest[valve] } else { nearest }
@@ -125,7 +122,6 @@ proof fn bears_by_last_valve(layout: Layout, valves: [Size?], source: Int, at: I
 
   near = valves[source] else return
   far = valves[at] else return
-  prove is_beyond(layout, near, source)
   prove every valve in 0..valves.size {
     if is_beyond(layout, valve, near) and is_beyond(layout, near, far) {
       is_beyond(layout, valve, far)

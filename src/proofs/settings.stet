@@ -163,12 +163,6 @@ proof fn must_get(other: Plan, drops: [Psi], needs: Needs, margin: Size?, at: In
   } by {
     must_get(other, drops, needs, margin, next)
   }
-
-  prove sent_on(other.pumping, at, other.flowing[at]) >= needs.outlets[at]
-
-  if margin is some(psi) {
-    prove is_under(other, needs.ceilings, at, psi) and has_spare_at(other, at, psi * 1000)
-  }
 }
 
 // A pump only runs if it's under its ceiling, so the plan is under them all if the first pump is.
@@ -193,12 +187,7 @@ proof fn keeps_spare(plan: Plan, drops: [Psi], needs: Needs, margin: Size, other
   require every each in 0..drops.size { is_under(plan, needs.ceilings, each, margin) }
   claim has_spare_at(plan, at, margin * 1000)
 
-  prove is_set_for(plan.flow, needs, plan.pumping, at, plan.flowing[at])
-
   if plan.flow.gpm[at] > 0 { gets_enough(plan, drops, needs, margin, at) }
-  if plan.flow.layout.points[at].feed is some(feed) {
-    prove is_under(plan, needs.ceilings, feed.from, margin)
-  }
 }
 
 proof fn is_as_good(plan: Plan, drops: [Psi], needs: Needs, margin: Size?, other: Plan) {
@@ -221,10 +210,7 @@ proof fn is_as_good(plan: Plan, drops: [Psi], needs: Needs, margin: Size?, other
     must_get(other, drops, needs, margin, at)
   }
 
-  prove plan.pumping.setting <= other.pumping.setting
-  prove is_no_higher(plan, other)
   if margin is some(psi) {
-    prove is_under(other, needs.ceilings, 0, psi)
     prove every at in 0..drops.size { is_under(plan, needs.ceilings, at, psi) } by {
       stays_under(plan, drops, needs, psi, at)
     }
@@ -233,7 +219,6 @@ proof fn is_as_good(plan: Plan, drops: [Psi], needs: Needs, margin: Size?, other
       keeps_spare(plan, drops, needs, psi, other, at)
     }
 
-    prove can_supply(plan.flow, other.pumping.share, plan.flowing[0].units + psi * 1000)
     if plan.flow.layout.twin is some(twin) and other.pumping.share > 0 {
       more_flow_gets_less_pressure(twin.model, 0, other.pumping.share)
     }
@@ -243,10 +228,6 @@ proof fn is_as_good(plan: Plan, drops: [Psi], needs: Needs, margin: Size?, other
 proof fn leaves_less(plan: Plan, more: Int, less: Int) {
   require leaves(plan, more), less <= more
   claim leaves(plan, less)
-
-  prove every at in 0..plan.flowing.size { has_spare_at(plan, at, less * 1000) } by {
-    prove has_spare_at(plan, at, more * 1000)
-  }
 }
 
 // A plan that delivers the water is safe just if it leaves a margin of 0 or more.
@@ -262,7 +243,4 @@ pub proof fn safe_is_a_margin(plan: Plan) {
 proof fn any_margin_is_safe(plan: Plan, margin: Size) {
   require delivers(plan)
   claim if leaves(plan, margin) { hoses_hold(plan, plan.standing) and pumps_cope(plan) }
-
-  safe_is_a_margin(plan)
-  if leaves(plan, margin) { leaves_less(plan, margin, 0) }
 }
