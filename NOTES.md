@@ -26,13 +26,11 @@
 - Pressure mustn't fall below 0 at any point that water has to flow through. A shut branch needs no pressure, but has to hold what reaches it.
 - The water above a hose weighs 0.434 psi for each foot down to the hose's lower end. That weight doesn't add to the pumps' pressure, and never helps to serve a nozzle or to feed a pump.
 - Being exactly at a rating, a capacity or a nozzle's pressure is allowed. No margin of safety is added to the tables'.
-- Of all safe whole settings, a plan has those that leave the most whole psi to spare in the pump or hose that's nearest its limit. Of those, it has the lowest for the first pump, and then for each other, working outward from the water.
-- The spare goes where that margin is widest. Of equal places, `beside pump` comes first, and then the earliest along the request's hoses. It goes only where water flows, and never straight behind a nozzle. With eight pumps placed, it isn't proposed.
+- The spare goes where the pump or hose that's nearest its limit has the most whole psi to spare. Of equal places, `beside pump` comes first, and then the earliest along the request's hoses. It goes only where water flows, and never straight behind a nozzle. With eight pumps placed, it isn't proposed.
 - A reply shows a coupling's height rounded to a foot toward its stretch's start, but the pressures are for its exact height. So are those of a placed pump.
 - A pump in the line never lowers the pressure that reaches it. One that already gets enough is set to 0, and its intake and table still count. One with no flow is set to 0, adds nothing and needs no intake pressure. Every valve counts.
 - A pump beside the first takes the whole gpm that lets those running give the most pressure, and of equals the least. That may be none, but never all. If it takes any, it has the first pump's setting.
 - Wherever a pump stands in the line is a coupling, and the count starts again there. The couplings before it stay where they were. A pump at `distance=0` makes its point a coupling too, so the spare may go `at` that point.
-- A refusal takes each pump in place at the lowest setting that serves the nozzles, ridges and pump intakes that it feeds directly.
 - Of equally weak nozzles, the one on the earlier `hose` line is named.
 - Names have to match the tables exactly, so `1.50` isn't `1.5`. An unknown spare or shut nozzle is reported even if it wouldn't be used.
 - A request is INVALID if no nozzle is open, if a hose spans more height than its length, if a hose leaves a nozzle, or if it names a point twice or calls one `pump` or `pump2`.

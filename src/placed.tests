@@ -250,3 +250,30 @@ test "with seven pumps placed an eighth is proposed, but with eight nothing is" 
   expect long_climb(7).has("place between pump top distance=15900 height=3975")
   expect long_climb(8)[0] == "REFUSED 7"
 }
+
+test "README.md's lay grows to three pumps" {
+  lay: List<Str> = [
+    "PLAN 8 portable",
+    "hose pump top 1 4800 1200",
+    "nozzle top tip-10 open",
+    "placed bench portable between pump top distance=1600",
+  ]
+  expect reply_to(lay)[..5] == [
+    "SECOND-PUMP 8",
+    "pump portable set=234 gpm=10 reserve=101",
+    "placed bench portable set=247 gpm=10 reserve=108",
+    "pump2 portable set=251 gpm=10 reserve=104",
+    "place between pump top distance=3300 height=825",
+  ]
+  expect reply_to(lay + ["placed ledge portable between pump top distance=3300"]) == [
+    "APPROVED 8",
+    "pump portable set=234 gpm=10 reserve=101",
+    "placed bench portable set=247 gpm=10 reserve=108",
+    "placed ledge portable set=251 gpm=10 reserve=104",
+    "weakest top",
+    "hose pump bench gpm=10 friction=40 peak=234",
+    "hose bench ledge gpm=10 friction=43 peak=247",
+    "hose ledge top gpm=10 friction=38 peak=251",
+    "nozzle top gpm=10 psi=50 gate=0",
+  ]
+}
