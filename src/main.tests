@@ -85,7 +85,8 @@ test "a pump that isn't in the tables is named" {
 
 test "a request that can't be read is told why, however large it is" {
   with_server(() => {
-    expect ask("ann", "PLAN 7 mini\nvalve") == "INVALID 7\nline 2: expected hose or nozzle\n"
+    expect ask("ann", "PLAN 7 mini\nvalve")
+      == "INVALID 7\nline 2: expected hose, nozzle, placed or gauge\n"
     expect ask("ann", "PLAN 8 mini".pad_end(9000)) == "INVALID 8\nthe packet is over 8192 bytes\n"
   })
 }

@@ -4,7 +4,8 @@
 //     hose FROM TO KIND LENGTH HEIGHT
 //     nozzle POINT MODEL open|shut
 //     placed NAME MODEL PLACE
-import ./units { Height, Length, Run, max_height, max_total_length }
+//     gauge STEP
+import ./units { Height, Length, Run, Step, max_height, max_step, max_total_length }
 
 const max_packet_size = 8192
 const max_id_size = 64
@@ -39,6 +40,7 @@ pub type Request {
   pub readonly spare: Text,
   pub readonly hoses: List<HoseLine> = [],
   pub readonly placed: List<PlacedLine> = [],
+  pub readonly gauge: Step? = none,
 }
   // Each stretch starts at an earlier point, so they form a tree with the pump at its root.
   claim every index, hose in @hoses { hose.from <= index }
@@ -210,7 +212,9 @@ fn Request.add_line(edit self, line: Str) {
     ["placed", ..] => fail Invalid {
       reason: "expected placed NAME MODEL, and beside pump, at POINT or between FROM TO distance=D",
     }
-    else => fail Invalid { reason: "expected hose or nozzle" }
+    ["gauge", step] => @set_gauge(step)
+    ["gauge", ..] => fail Invalid { reason: "expected gauge STEP" }
+    else => fail Invalid { reason: "expected hose, nozzle, placed or gauge" }
   }
 }
 
@@ -222,6 +226,11 @@ fn parse_length(word: Str) -> Run {
 fn parse_height(word: Str) -> Height {
   if word.to_int() is some(feet) and Height.of(feet) is some(height) { return height }
   fail Invalid { reason: "a height is {-max_height} to {max_height} whole feet" }
+}
+
+fn parse_step(word: Str) -> Step {
+  if word.to_int() is some(psi) and Step.of(psi) is some(step) { return step }
+  fail Invalid { reason: "a gauge's step is 1 to {max_step} whole psi" }
 }
 
 fn Request.hose_ending_at(self, name: Str) -> Size {
@@ -283,6 +292,11 @@ fn Request.add_placed(edit self, name: Str, model: Str, place: Place) {
   }
 
   @placed.push(PlacedLine { name, model, place })
+}
+
+fn Request.set_gauge(edit self, step_word: Str) {
+  if @gauge is not none { fail Invalid { reason: "there's already a gauge line" } }
+  @gauge = parse_step(step_word)
 }
 
 // Checks what no single line shows. A hose that leads nowhere is likelier to have lost its nozzle's

@@ -42,7 +42,7 @@ expect complaint(concat(["PLAN 7 ", [255]])) == "the packet isn't UTF-8"
 
 test "a bad line is refused by its number" {
   (line, reason) = each(
-    ("valve a", "expected hose or nozzle"),
+    ("valve a", "expected hose, nozzle, placed or gauge"),
     ("hose pump b 1 100", "expected hose FROM TO KIND LENGTH HEIGHT"),
     ("nozzle a tip-10 ajar", "expected nozzle POINT MODEL open|shut"),
     ("hose b b 1 100 0", "no earlier hose ends at b"),
@@ -140,4 +140,34 @@ test "a request may have eight placed pumps, but not nine" {
   for point in 1..=8 { packet.add("placed p{point} mini at {point}\n") }
   expect complaint(packet) is none
   expect complaint(packet + "placed twin mini beside pump") == "line 211: over 8 placed pumps"
+}
+
+test "a gauge line may come anywhere after the first line" {
+  (step, position) = (each(1, 10, 50), each(1..=4))
+  var lines = two_stretches.lines().map(line => "{line}")
+  lines.insert(position, "gauge {step}")
+  expect parse(lines.join("\n")).gauge == step
+}
+
+expect parse(two_stretches).gauge is none
+
+test "a bad gauge line is refused by its number" {
+  bad_step = "a gauge's step is 1 to 50 whole psi"
+  (line, reason) = each(
+    ("gauge 0", bad_step),
+    ("gauge 51", bad_step),
+    ("gauge -5", bad_step),
+    ("gauge 2.5", bad_step),
+    ("gauge ten", bad_step),
+    ("gauge 99999999999999999999", bad_step),
+    ("gauge", "expected gauge STEP"),
+    ("gauge 10 psi", "expected gauge STEP"),
+    ("gage 10", "expected hose, nozzle, placed or gauge"),
+  )
+  expect complaint("{two_stretches}{line}") == "line 5: {reason}"
+}
+
+test "a second gauge line is refused, even if it says the same" {
+  expect complaint("{two_stretches}gauge {each(1, 10)}\ngauge 10")
+    == "line 6: there's already a gauge line"
 }

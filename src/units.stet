@@ -15,6 +15,10 @@ pub type Height = Feet where -max_height <= it <= max_height  // above the first
 // What a pump's gauge is set to, in whole psi.
 pub type Setting = Size
 
+// The whole psi between the marks on a pump's gauge.
+pub const max_step = 50
+pub type Step = Int where 1 <= it <= max_step
+
 // The weight of water: the pressure that's lost for each foot of rise.
 pub const psi_per_foot: Psi = 0.434
 
