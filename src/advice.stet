@@ -1,10 +1,12 @@
 // Decides what to tell the supervisor about a layout.
 import ./flow { Flow, Overflow }
+import ./gauge { round_settings }
 import ./layout { Layout }
 import ./plan { Plan, Safe, hoses_hold, leaves, pumps_cope }
 import ./second_pump { adds_a_pump }
 import ./settings { delivers, is_no_higher, meets, safe_is_a_margin }
 import ./share { best_share }
+import ./units { Step }
 
 // A refusal holds what the pumps in place would have had to do, to show what's in the way.
 pub type Advice = approved(Safe) | second_pump(Safe) | refused(Plan) | overflow(Overflow)
@@ -50,4 +52,14 @@ pub fn advise(layout: Layout) -> Advice {
   if settings.best_plan(flow, share) is some(safe) { return :approved(safe) }
   if second_pump.best_plan(flow, share) is some(safe) { return :second_pump(safe) }
   :refused(settings.lowest_plan(flow, share, none))
+}
+
+// The same advice for pumps whose gauges are marked every `gauge` psi. A refusal isn't rounded.
+pub fn Advice.for_gauge(take self, gauge: Step?) -> Advice {
+  step = gauge else return self
+  match self {
+    :approved(safe) => :approved(round_settings(safe, step))
+    :second_pump(safe) => :second_pump(round_settings(safe, step))
+    :refused(_) | :overflow(_) => self
+  }
 }

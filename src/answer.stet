@@ -13,7 +13,7 @@ pub fn answer(tables: Tables, packet: [u8]) -> Text? {
   // A request that can be read gets the advice on its own layout, or the names that are missing.
   claim if request.reply_id(packet) is some(id) and request.parse(packet) returns asked {
     if equipment.equip(tables, asked) returns layout {
-      result == reply.advised(id, asked, advise(layout))
+      result == reply.advised(id, asked, advise(layout).for_gauge(asked.gauge))
     }
   }
 
@@ -28,5 +28,5 @@ pub fn answer(tables: Tables, packet: [u8]) -> Text? {
   id = try request.reply_id(packet)
   asked = request.parse(packet) catch problem { return reply.invalid(id, problem) }
   layout = equipment.equip(tables, asked) catch names { return reply.unknown(id, names) }
-  reply.advised(id, asked, advise(layout))
+  reply.advised(id, asked, advise(layout).for_gauge(asked.gauge))
 }
