@@ -145,7 +145,14 @@ pub type Place = beside | at(point: Int) | along(point: Int, distance: Int)
 pub data Extra { name: Text, model: Pick, place: Place }
 
 // Point 0 is the pump, and leg i ends at point i + 1.
-pub data Hill { kit: Kit, pump: Pick, spare: Pick, legs: List<Leg>, extras: List<Extra> = [] }
+pub data Hill {
+  kit: Kit,
+  pump: Pick,
+  spare: Pick,
+  legs: List<Leg>,
+  extras: List<Extra> = [],
+  gauge: Int? = none,
+}
 
 // `scale` multiplies the lengths and the heights.
 pub fn random_hill(edit rng: random.Rng, take kit: Kit, max_legs: Int = 5, scale: Int = 1) -> Hill {
@@ -212,6 +219,11 @@ pub fn Hill.with_pumps(self, edit rng: random.Rng, most: Int) -> Hill {
   }
 
   hill
+}
+
+// The same hill with gauges that are marked every 1 to `most` psi.
+pub fn Hill.with_gauge(self, edit rng: random.Rng, most: Int) -> Hill {
+  Hill { ..self, gauge: between(edit rng, 1, most) }
 }
 
 pub fn Hill.with_spare(self, place: Place) -> Hill {
@@ -295,6 +307,7 @@ pub fn Hill.place_words(self, place: Place) -> Text {
 
 pub fn Hill.packet(self) -> Text {
   var text = "PLAN 1 p{@pump} p{@spare}\n"
+  if @gauge is some(step) { text.add("gauge {step}\n") }
   for index, leg in @legs {
     point = index + 1
     text.add("hose {name(@start(point))} {point} h{leg.kind} {leg.length} {@height(point)}\n")

@@ -687,3 +687,60 @@ test "the figures are right on hills of a real size, with up to eight placed pum
   set_time_limit(120s)
   check_large_hills(600, max_legs: 25, feet: 7, psi: 9, gpm: 7, max_placed: 8)
 }
+
+// Every way to round up some of a setup's settings and leave the rest. The last rounds them all.
+fn Setup.roundings(self, step: Int) -> List<Setup> {
+  var setups: List<Setup> = [self]
+  for at, setting in [@first] + @settings {
+    var mark = 0
+    while mark < setting { mark += step }
+    if mark == setting { continue }
+    for setup in copy setups {
+      var rounded = copy setup
+      if at == 0 { rounded.first = mark } else { rounded.settings[at - 1] = mark }
+      setups.push(rounded)
+    }
+  }
+
+  setups
+}
+
+// Checks a reply against the one for the same hill with no gauge. Returns how many of its settings
+// could be rounded, in a word.
+fn compare_rounding(hill: Hill) -> Text {
+  step = hill.gauge else panic("the hill has a gauge")
+  plain = Hill { ..hill, gauge: none }
+  (exact, reply) = (ask(plain), ask(hill))
+  setup = check_figures(plain, exact) else {
+    expect reply == exact
+    return "refused"
+  }
+
+  // The reply rounds every pump that any safe choice does.
+  lay = exact.carried_out(plain).lay()
+  choices = setup.roundings(step)
+  var highest = copy setup
+  for choice in choices {
+    if lay.trial(choice).margin < 0 { continue }
+    highest.first = max(highest.first, choice.first)
+    for at, setting in choice.settings { highest.settings[at] = max(highest.settings[at], setting) }
+  }
+
+  expect lay.trial(highest).margin >= 0 and reply.lines == lay.instructions(highest)
+  if highest == choices.last() { "all" } else if highest == setup { "none" } else { "some" }
+}
+
+test "with a gauge, every setting that can safely be rounded is, and the figures follow" {
+  set_time_limit(120s)
+  (feet, psi, widest_step) = each((1, 1, 8), (7, 9, 50))
+  var rng = random.new(16), kinds = Map<Text, Int>()
+  for index in 0..3000 {
+    kit = if index % 2 == 0 { round_kit() } else { random_kit(edit rng) }
+    var hill = random_hill(edit rng, kit.scaled(feet, psi, gpm: 1), scale: feet)
+    if index % 3 > 0 { hill = hill.uphill().with_pumps(edit rng, 8) }
+    kinds.increment(compare_rounding(hill.with_gauge(edit rng, widest_step)))
+  }
+
+  expect kinds.keys().sorted() == ["all", "none", "refused", "some"]
+  expect kinds.all((_, count) => count >= 20)
+}

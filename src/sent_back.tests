@@ -36,6 +36,19 @@ test "a proposal that's sent back is approved, with the same settings" {
   expect sent_back >= 100
 }
 
+test "so is one whose settings were rounded for a gauge" {
+  set_time_limit(120s)
+  var rng = random.new(19), sent_back = 0
+  for index in 0..4000 {
+    kit = if index % 2 == 0 { round_kit() } else { random_kit(edit rng) }
+    var hill = random_hill(edit rng, kit.scaled(7, 9, gpm: 1), scale: 7).with_gauge(edit rng, 50)
+    if index % 3 > 0 { hill = hill.uphill().with_pumps(edit rng, 8) }
+    if send_back(edit rng, hill) is not none { sent_back += 1 }
+  }
+
+  expect sent_back >= 100
+}
+
 test "so is each one as a line grows, until it has eight placed pumps and gets no more" {
   set_time_limit(120s)
   var rng = random.new(15), full = 0

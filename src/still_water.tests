@@ -150,3 +150,16 @@ test "the same goes for every choice of placed pumps that stop" {
 
   expect weighed_down >= 100
 }
+
+test "the same goes for settings that are rounded for a gauge" {
+  set_time_limit(120s)
+  var rng = random.new(18), weighed_down = 0
+  for index in 0..2500 {
+    kit = if index % 2 == 0 { round_kit() } else { random_kit(edit rng) }
+    var hill = random_hill(edit rng, kit.scaled(7, 9, gpm: 1), max_legs: 7, scale: 7)
+    if index % 3 > 0 { hill = hill.with_high_branches().with_pumps(edit rng, 5) }
+    if check_still_water(hill.with_gauge(edit rng, 50)) { weighed_down += 1 }
+  }
+
+  expect weighed_down >= 100
+}

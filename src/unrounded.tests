@@ -130,3 +130,16 @@ test "the same goes for a plan with up to eight placed pumps" {
 
   expect between_feet >= 100
 }
+
+test "the same goes for settings that are rounded for a gauge" {
+  set_time_limit(120s)
+  var rng = random.new(17), between_feet = 0
+  for index in 0..5000 {
+    kit = if index % 2 == 0 { round_kit() } else { random_kit(edit rng) }
+    var hill = random_hill(edit rng, kit.scaled(7, 9, gpm: 1), scale: 7)
+    if index % 3 > 0 { hill = hill.uphill().with_pumps(edit rng, 8) }
+    if check_on_the_hill(hill.with_gauge(edit rng, 50)) { between_feet += 1 }
+  }
+
+  expect between_feet >= 100
+}
