@@ -61,6 +61,17 @@ def check_largest_with_pumps():
         assert reply.startswith(f"{verdict} large\n"), reply
 
 
+def check_largest_with_gauge():
+    """All nine settings are rounded, whether the ninth pump is proposed or placed."""
+    for count in [7, 8]:
+        packet = f"{largest_with_pumps(count).rstrip()}\ngauge 10".ljust(8192)
+        start = time.monotonic()
+        reply = receive(send(packet, "127.0.0.4"))  # The other checks use up 127.0.0.1's allowance.
+        assert time.monotonic() - start < 1
+        settings = [int(word[4:]) for word in reply.split() if word.startswith("set=")]
+        assert len(settings) == 9 and all(setting % 10 == 0 for setting in settings), reply
+
+
 def check_bad_tables():
     pathlib.Path("twice.json").write_text(SAMPLE_TABLES.read_text().replace("tip-30", "tip-10"))
     for tables in ["twice.json", "missing.json"]:
@@ -98,6 +109,7 @@ with subprocess.Popen(command(SAMPLE_TABLES), stdout=subprocess.PIPE, text=True)
     try:
         assert server.stdout.readline() == f"listening on 127.0.0.1:{PORT}\n"
         check_largest_with_pumps()
+        check_largest_with_gauge()
         check_requests()
         check_flood()
         server.terminate()
