@@ -56,6 +56,15 @@ pub fn advise(layout: Layout) -> Advice {
 
 // The same advice for pumps whose gauges are marked every `gauge` psi. A refusal isn't rounded.
 pub fn Advice.for_gauge(take self, gauge: Step?) -> Advice {
+  claim if gauge is none or gauge == 1 { result == old self }
+  claim if gauge is some(step) {
+    match old self {
+      :approved(exact) => result is :approved(shown) and shown == round_settings(exact, step)
+      :second_pump(exact) => result is :second_pump(shown) and shown == round_settings(exact, step)
+      :refused(_) | :overflow(_) => result == old self
+    }
+  }
+
   step = gauge else return self
   match self {
     :approved(safe) => :approved(round_settings(safe, step))
