@@ -18,7 +18,6 @@
 
 ## Other rules
 - There are no built-in tables.
-- Each pump is taken to keep to its setting when nozzles are shut, by a governor or a relief valve.
 - Packets are taken to arrive whole, so there's no `END` line.
 - The crews' network is trusted. Requests are worked out in turn, so a flood of large layouts delays the small ones.
 - Water loses 0.434 psi for each foot that it rises. Losses in fittings and on the first pump's suction side aren't counted, unless the tables allow for them.
