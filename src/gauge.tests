@@ -227,3 +227,40 @@ test "neither of two pumps side by side is rounded, if one of them can't be" {
     "placed twin mini beside pump",
   ]) == ["pump portable set=101 gpm=72 reserve=15", "placed twin mini set=101 gpm=8 reserve=11"]
 }
+
+// At 200 the hose would bear 207 psi, against a rating of 200.
+test "a setting that's between the gauge's marks says that it mustn't be rounded" {
+  (gauge, ending) = each(("gauge 10", " do-not-round"), ("gauge 2", ""), ("gauge 1", ""), ("", ""))
+  expect reply_to([
+    "PLAN 1 portable",
+    gauge,
+    "hose pump top 0.75 1350 -15",
+    "nozzle top tip-10 open",
+  ])
+    == [
+      "APPROVED 1",
+      "pump portable set=192 gpm=10 reserve=143{ending}",
+      "weakest top",
+      "hose pump top gpm=10 friction=149 peak=199",
+      "nozzle top gpm=10 psi=50 gate=0",
+    ]
+}
+
+test "only the pump that's between marks says so" {
+  expect reply_to([
+    "PLAN 2 portable",
+    "gauge 40",
+    "hose pump top 1 3500 875",
+    "nozzle top tip-10 open",
+    "placed bench portable between pump top distance=1700",
+  ])
+    == [
+      "APPROVED 2",
+      "pump portable set=280 gpm=10 reserve=55",
+      "placed bench portable set=291 gpm=10 reserve=97 do-not-round",
+      "weakest top",
+      "hose pump bench gpm=10 friction=43 peak=280",
+      "hose bench top gpm=10 friction=45 peak=291",
+      "nozzle top gpm=10 psi=50 gate=0",
+    ]
+}
