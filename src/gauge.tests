@@ -1,4 +1,7 @@
-// Whole requests with a gauge line and their replies, with the sample tables.
+// Whole requests with a gauge line and their replies, mostly with the sample tables.
+import random
+import ./hills { random_hill, random_kit, round_kit }
+import ./model { ask, field }
 import ./samples { reply_to }
 
 fn first_lay(second_line: Str) -> List<Text> {
@@ -263,4 +266,26 @@ test "only the pump that's between marks says so" {
       "hose bench top gpm=10 friction=45 peak=291",
       "nozzle top gpm=10 psi=50 gate=0",
     ]
+}
+
+test "on any hill, each setting is on a mark or says do-not-round, and never both" {
+  set_time_limit(120s)
+  var rng = random.new(20), warned = Map<Text, Int>()
+  for index in 0..5000 {
+    kit = if index % 2 == 0 { round_kit() } else { random_kit(edit rng) }
+    var hill = random_hill(edit rng, kit.scaled(7, 9, gpm: 1), scale: 7)
+    if index % 3 > 0 { hill = hill.uphill().with_pumps(edit rng, 8) }
+    if index % 5 > 0 { hill = hill.with_gauge(edit rng, 50) }
+    for line in ask(hill).lines {
+      if line.contains(" set=") and hill.gauge is some(step) and field(line, "set") % step != 0 {
+        expect line.ends_with(" do-not-round")
+        warned.increment(line.cut(' ').0)
+      } else {
+        expect not line.contains("do-not-round")
+      }
+    }
+  }
+
+  expect warned.keys().sorted() == ["placed", "pump", "pump2"]
+  expect warned.all((_, count) => count >= 20)
 }
