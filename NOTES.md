@@ -1,7 +1,7 @@
 # Notes
 
 ## Open questions
-- **What should a reply show when a gauge's next mark isn't safe?** The ticket rounds every setting up, but that can put a hose over its rating or a pump past its table, against rules 2 and 4. Those rules win: that pump keeps its exact setting, the others are still rounded, and the verdict stays. For example, `hose pump top 0.75 400 0` with a `tip-10` needs 94 psi, and a `mini` gives 110, so `gauge 40` shows 94 and not 120. Nothing in the reply points this out, and a crew that rounds it up by habit would pass the limit. Should the reply have a warning line, or look for another plan that's all on marks?
+None.
 
 ## Rules that must always hold
 1. The flow into every junction equals the flow out, in the whole gpm that the reply shows.
@@ -15,6 +15,7 @@
 9. A `gauge` line never lowers a setting.
 10. Every figure in an approval or a proposal is true of the settings that it shows.
 11. A layout with `gauge 1` gets the same reply as with no `gauge` line.
+12. Every setting is on one of the gauge's marks, or says `do-not-round`, and never both.
 
 ## Other rules
 - There are no built-in tables.

@@ -170,8 +170,8 @@ fn settings_for(lines: [Str]) -> List<Text> {
 test "a pump isn't rounded past its table, but may reach it" {
   (step, line) = each(
     (22, "pump mini set=110 gpm=10 reserve=0"),
-    (37, "pump mini set=94 gpm=10 reserve=16"),
-    (40, "pump mini set=94 gpm=10 reserve=16"),
+    (37, "pump mini set=94 gpm=10 reserve=16 do-not-round"),
+    (40, "pump mini set=94 gpm=10 reserve=16 do-not-round"),
   )
   lay = "hose pump top 0.75 400 0\nnozzle top tip-10 open"
   expect settings_for(["PLAN 1 mini", "gauge {step}", lay]) == [line]
@@ -181,7 +181,7 @@ test "a pump isn't rounded past a hose's rating, but may reach it" {
   // The nozzle needs 192 psi at the pump. Downhill, the hose bears 4.34 more once it's shut.
   (stretch, line) = each(
     ("1290 0", "pump portable set=200 gpm=10 reserve=135"),
-    ("1330 -10", "pump portable set=192 gpm=10 reserve=143"),
+    ("1330 -10", "pump portable set=192 gpm=10 reserve=143 do-not-round"),
   )
   lay = "hose pump top 0.75 {stretch}\nnozzle top tip-10 open"
   expect settings_for(["PLAN 1 portable", "gauge 10", lay]) == [line]
@@ -201,7 +201,7 @@ test "one pump that can't be rounded doesn't stop the others, before it or beyon
   ])
     == [
       "pump portable set=245 gpm=10 reserve=90",
-      "placed low portable set=199 gpm=10 reserve=167",
+      "placed low portable set=199 gpm=10 reserve=167 do-not-round",
       "placed high portable set=245 gpm=10 reserve=110",
     ]
 }
@@ -228,7 +228,11 @@ test "neither of two pumps side by side is rounded, if one of them can't be" {
     "nozzle a fog-60 open",
     "nozzle b fog-20 open",
     "placed twin mini beside pump",
-  ]) == ["pump portable set=101 gpm=72 reserve=15", "placed twin mini set=101 gpm=8 reserve=11"]
+  ])
+    == [
+      "pump portable set=101 gpm=72 reserve=15 do-not-round",
+      "placed twin mini set=101 gpm=8 reserve=11 do-not-round",
+    ]
 }
 
 // At 200 the hose would bear 207 psi, against a rating of 200.

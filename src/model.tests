@@ -307,7 +307,8 @@ fn Lay.task(self, extra: Extra, setup: Setup, gauges: [Water]) -> Task {
 
 fn Hill.duty(self, task: Task) -> Text {
   reserve = @kit.models[task.model].reserve(task.gpm, task.added)
-  "p{task.model} set={task.setting} gpm={task.gpm} reserve={down(reserve)}"
+  figures = "p{task.model} set={task.setting} gpm={task.gpm} reserve={down(reserve)}"
+  if task.setting % (@gauge else 1) == 0 { figures } else { "{figures} do-not-round" }
 }
 
 // The verdict, and the lines about the pumps.
@@ -717,7 +718,7 @@ fn compare_rounding(hill: Hill) -> Text {
   }
 
   // The reply rounds every pump that any safe choice does.
-  lay = exact.carried_out(plain).lay()
+  lay = exact.carried_out(hill).lay()
   choices = setup.roundings(step)
   var highest = copy setup
   for choice in choices {

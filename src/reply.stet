@@ -5,7 +5,7 @@ import ./equipment { Unknown }
 import ./layout { Layout }
 import ./plan { Duty, Plan, Safe }
 import ./request { Invalid, PlacedLine, Request, second_pump_name }
-import ./units { round_down, round_up }
+import ./units { Step, round_down, round_up }
 
 pub fn invalid(id: Str, problem: Invalid) -> Text { "INVALID {id}\n{problem.reason}\n" }
 
@@ -45,13 +45,15 @@ fn instructions(asked: Request, safe: Safe) -> Text {
 }
 
 fn pump_lines(asked: Request, plan: Plan) -> Text {
-  var text = "pump {asked.pump} {duty_fields(plan.first_duty())}\n"
+  var text = "pump {asked.pump} {duty_fields(plan.first_duty(), asked.gauge)}\n"
   for pump in asked.placed {
-    text.add("placed {pump.name} {pump.model} {duty_fields(placed_duty(plan, pump))}\n")
+    text.add(
+      "placed {pump.name} {pump.model} {duty_fields(placed_duty(plan, pump), asked.gauge)}\n"
+    )
   }
 
   if plan.duty_of(second_pump_name) is some(duty) {
-    text.add("pump2 {asked.spare} {duty_fields(duty)}\n")
+    text.add("pump2 {asked.spare} {duty_fields(duty, asked.gauge)}\n")
     text.add("place {place(asked, plan.flow.layout)}\n")
   }
 
@@ -62,8 +64,10 @@ fn placed_duty(plan: Plan, pump: PlacedLine) -> Duty {
   plan.duty_of(pump.name) else panic("a plan has every placed pump")
 }
 
-fn duty_fields(duty: Duty) -> Text {
-  "set={duty.setting} gpm={duty.gpm} reserve={round_down(duty.safe_reserve())}"
+// A setting is only left between a gauge's marks if the next mark isn't safe.
+fn duty_fields(duty: Duty, gauge: Step?) -> Text {
+  warning = if gauge is some(step) and duty.setting % step != 0 { " do-not-round" } else { "" }
+  "set={duty.setting} gpm={duty.gpm} reserve={round_down(duty.safe_reserve())}{warning}"
 }
 
 // Where the spare goes, on the request's own stretches.
