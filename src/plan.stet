@@ -64,12 +64,13 @@ pub spec fn can_add(pump: Pump, gpm: Int, units: Int) -> Bool {
 }
 
 // The pumps at the water can give so many, if one beside the first takes `share` of the flow.
+// Either may take none, and is then left stopped.
 pub spec fn can_supply(flow: Flow, share: Gpm, units: Int) -> Bool {
   demand = flow.gpm[0]
   if share == 0 { return can_add(flow.layout.pump, demand, units) }
   twin = flow.layout.twin else return false
-  0 < share < demand
-    and can_add(flow.layout.pump, demand - share, units)
+  0 < share <= demand
+    and (share == demand or can_add(flow.layout.pump, demand - share, units))
     and can_add(twin.model, share, units)
 }
 
