@@ -104,9 +104,12 @@ fn is_fed_from(nodes: [Node], at: Int, start: Int) -> Bool {
 fn Hill.share(self) -> Int {
   twin = @extra_at(:beside) else return 0
   var best = 0, most = -1
-  for share in 0..@gpm(0) {
-    var psi = @kit.models[@pump].reserve(@gpm(0) - share, 0)
-    if share > 0 { psi = min(psi, @kit.models[twin.model].reserve(share, 0)) }
+  for share in 0..=@gpm(0) {
+    var psi = Int.max_value()
+    for (model, gpm) in [(@pump, @gpm(0) - share), (twin.model, share)] {
+      if gpm > 0 { psi = min(psi, @kit.models[model].reserve(gpm, 0)) }
+    }
+
     if psi > most {
       best = share
       most = psi
@@ -125,8 +128,8 @@ data Water { flowing: Int, standing: Int, margin: Int, peak: Int = 0 }
 
 fn Lay.source(self, share: Int, first: Int) -> Water {
   models = @hill.kit.models
-  psi = first * 1000
-  var margin = models[@hill.pump].reserve(@nodes[0].gpm - share, psi)
+  (psi, rest) = (first * 1000, @nodes[0].gpm - share)
+  var margin = models[@hill.pump].reserve(rest, if rest == 0 { 0 } else { psi })
   if @hill.extra_at(:beside) is some(twin) {
     margin = min(margin, models[twin.model].reserve(share, if share == 0 { 0 } else { psi }))
   }
@@ -218,7 +221,7 @@ fn Hill.best_setup(self, to_beat: Int = -1) -> (Setup, Int)? {
 
   // The ticket's share is tried first, so that another shows up only if it would do better.
   var shares: List<Int> = [@share()]
-  if @extra_at(:beside) is not none { shares += List.filled_by(@gpm(0), share => share) }
+  if @extra_at(:beside) is not none { shares += List.filled_by(@gpm(0) + 1, share => share) }
   for share in shares {
     for first in 0..=highest_rating {
       search.setup.share = share
@@ -291,7 +294,8 @@ data Task { model: Pick, setting: Int, gpm: Int, added: Int }
 
 fn Lay.first_task(self, setup: Setup) -> Task {
   gpm = @nodes[0].gpm - setup.share
-  Task { model: @hill.pump, setting: setup.first, gpm, added: setup.first * 1000 }
+  setting = if gpm == 0 { 0 } else { setup.first }
+  Task { model: @hill.pump, setting, gpm, added: setting * 1000 }
 }
 
 fn Lay.task(self, extra: Extra, setup: Setup, gauges: [Water]) -> Task {
@@ -459,12 +463,19 @@ pub fn Reply.line_of(self, extra: Extra) -> Text {
   @line(if extra.name == "pump2" { "pump2" } else { "placed {extra.name}" })
 }
 
+// The setting of the first pump, or of the one beside it if the first has no flow.
+pub fn Reply.setting_at_water(self, hill: Hill) -> Int {
+  first = @line("pump")
+  if field(first, "gpm") > 0 { return field(first, "set") }
+  field(@line_of(hill.extra_at(:beside) else panic("some pump draws the water")), "set")
+}
+
 fn Reply.setup(self, lay: Lay) -> Setup {
   settings = lay.nodes.map(node => {
     if node.extra is some(extra) { field(@line_of(extra), "set") } else { 0 }
   })
 
-  Setup { share: lay.hill.share(), first: field(@line("pump"), "set"), settings }
+  Setup { share: lay.hill.share(), first: @setting_at_water(lay.hill), settings }
 }
 
 // Going only by the reported figures, what enters each point leaves it.

@@ -225,14 +225,13 @@ pub fn Duty.reserve(self) -> Psi? {
 // The same, for a duty in a safe plan.
 pub fn Duty.safe_reserve(self) -> Psi { @reserve() else panic("the pumps of a safe plan cope") }
 
+// The first pump is left stopped, since the one beside it takes all of the flow.
+pub spec fn is_first_idle(plan: Plan) -> Bool { 0 < plan.pumping.share == plan.flow.gpm[0] }
+
 pub fn Plan.first_duty(self) -> Duty {
   gpm = @flow.gpm[0] - @pumping.share
-  Duty {
-    setting: @pumping.setting,
-    gpm,
-    added: @flowing[0],
-    capacity: @flow.layout.pump.capacity_at(gpm),
-  }
+  setting = if gpm == 0 and @pumping.share > 0 { 0 } else { @pumping.setting }
+  Duty { setting, gpm, added: Psi(setting), capacity: @flow.layout.pump.capacity_at(gpm) }
 }
 
 // None if there's no pump beside the first.
@@ -277,7 +276,7 @@ fn Plan.overworks_a_pump(self) -> Bool {
   share = @pumping.share
   @starves_a_pump()
     or @first_duty().reserve() is none
-    or (share != 0 and not (0 < share < @flow.gpm[0] and @twin_duty()?.reserve() is not none))
+    or (share != 0 and not (0 < share <= @flow.gpm[0] and @twin_duty()?.reserve() is not none))
     or any at, gpm in @flow.gpm {
       gpm > 0 and @relay_duty(at) is some(duty) and duty.reserve() is none
     }
@@ -341,6 +340,7 @@ pub spec fn leaves(plan: Plan, margin: Int) -> Bool {
     } else {
       true
     })
+    and (not is_first_idle(plan) or can_add(plan.flow.layout.pump, 0, spare))
     and every at in 0..plan.flowing.size { has_spare_at(plan, at, spare) }
 }
 

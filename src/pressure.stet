@@ -4,7 +4,8 @@ import ./layout { Layout, Point, is_lift_rounded_down, is_lift_rounded_up }
 import ./units { Gpm, Psi, Setting }
 
 // How the pumps are run. One beside the first draws from the same water at the same setting, and
-// takes `share` of the flow. `relays` has the setting of the pump in the line at each point.
+// takes `share` of the flow. If either has no flow, it's left stopped. `relays` has the setting of
+// the pump in the line at each point.
 pub data Pumping { setting: Setting, share: Gpm = 0, relays: List<Setting> = [] }
 
 // It's 0 where there's no pump in the line, or one that adds nothing.

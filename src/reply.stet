@@ -3,9 +3,9 @@
 import ./advice { Advice }
 import ./equipment { Unknown }
 import ./layout { Layout }
-import ./plan { Duty, Plan, Safe }
+import ./plan { Duty, Plan, Safe, is_first_idle }
 import ./request { Invalid, PlacedLine, Request, second_pump_name }
-import ./units { Step, round_down, round_up }
+import ./units { Setting, Step, round_down, round_up }
 
 pub fn invalid(id: Str, problem: Invalid) -> Text { "INVALID {id}\n{problem.reason}\n" }
 
@@ -17,13 +17,17 @@ pub fn unknown(id: Str, names: Unknown) -> Text {
   text
 }
 
+spec fn first_setting(plan: Plan) -> Setting {
+  if is_first_idle(plan) { 0 } else { plan.pumping.setting }
+}
+
 pub fn advised(id: Str, asked: Request, advice: Advice) -> Text {
   // The verdict and the first pump's setting are those of the advice.
   claim match advice {
     :approved(safe) =>
-      result.starts_with("APPROVED {id}\npump {asked.pump} set={safe.plan.pumping.setting} ")
+      result.starts_with("APPROVED {id}\npump {asked.pump} set={first_setting(safe.plan)} ")
     :second_pump(safe) =>
-      result.starts_with("SECOND-PUMP {id}\npump {asked.pump} set={safe.plan.pumping.setting} ")
+      result.starts_with("SECOND-PUMP {id}\npump {asked.pump} set={first_setting(safe.plan)} ")
     :refused(_) | :overflow(_) => result.starts_with("REFUSED {id}\n")
   }
 

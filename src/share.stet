@@ -6,7 +6,7 @@ import ./units { Gpm, Psi }
 // The most pressure that the pumps at the water can give, if one beside the first takes `share`.
 // None if there's no such pump to take it, or a flow is past its pump's table.
 fn supply(flow: Flow, share: Gpm) -> Psi? {
-  proved require share == 0 or 0 < share < flow.gpm[0]
+  proved require share == 0 or 0 < share <= flow.gpm[0]
   claim every units: Int {
     can_supply(flow, share, units) == (result is some(most) and units <= most.units)
   }
@@ -14,7 +14,8 @@ fn supply(flow: Flow, share: Gpm) -> Psi? {
   first = try flow.layout.pump.capacity_at(flow.gpm[0] - share)
   if share == 0 { return first }
   twin = try flow.layout.twin
-  min(first, try twin.model.capacity_at(share))
+  second = try twin.model.capacity_at(share)
+  if share == flow.gpm[0] { second } else { min(first, second) }
 }
 
 // No other share lets the pumps at the water give more pressure.
@@ -24,13 +25,13 @@ pub spec fn is_best_share(flow: Flow, share: Gpm) -> Bool {
   }
 }
 
-// The share that gives the most pressure, and of equals the least. It may be none, but never all.
+// The share that gives the most pressure, and of equals the least. It may be none, or all.
 pub fn best_share(flow: Flow) -> Gpm {
   claim is_best_share(flow, result)
 
   twin = flow.layout.twin else return 0
   var best = 0, most = supply(flow, 0)
-  for share in 1..flow.gpm[0] {
+  for share in 1..=flow.gpm[0] {
     invariant every units: Int {
       can_supply(flow, best, units) == (most is some(psi) and units <= psi.units)
     }

@@ -15,9 +15,15 @@ test "two pumps of a kind halve the flow, and an odd gpm goes to the first" {
   expect share_of("portable", "portable", ["mop-5"]) == 2
 }
 
-test "a weak pump beside a strong one takes nothing, and a strong one never takes all" {
+test "a weak pump beside a strong one takes nothing, and a strong one beside a weak one takes all" {
   expect share_of("portable", "mini", ["tip-10"]) == 0
-  expect share_of("mini", "portable", ["tip-10"]) == 9
+  expect share_of("mini", "portable", ["tip-10"]) == 10
+}
+
+// An engine gives 360 psi at 80 gpm, and a portable gives that only with no flow.
+test "the first pump keeps some of the flow if that gives more pressure" {
+  expect share_of("portable", "engine", ["fog-60", "fog-20"]) == 80
+  expect share_of("portable", "engine", ["fog-60", "fog-20", "tip-10"]) == 89
 }
 
 test "a flow that's past both tables together isn't shared" {

@@ -87,7 +87,7 @@ fn check_still_water(asked: Hill) -> Bool {
   reply = ask(asked)
   if reply.lines[0] == "REFUSED 1" { return false }
   hill = reply.carried_out(asked)
-  first = F64(field(reply.line("pump"), "set"))
+  first = F64(reply.setting_at_water(hill))
   var pumps: List<RunningPump> = [RunningPump { point: "pump", level: first }]
   var valves = List<Text>()
   for extra in hill.extras {

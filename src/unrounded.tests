@@ -38,6 +38,13 @@ fn check_duty(pump: Model, added: F64, line: Str) {
   expect is_at_most(added + F64(reserve), on_line(pump.capacity, field(line, "gpm")))
 }
 
+// A pump at the water gives the whole setting, unless it has no flow.
+fn check_at_water(pump: Model, setting: F64, line: Str) {
+  added = if field(line, "gpm") == 0 { 0.0 } else { setting }
+  expect F64(field(line, "set")) == added
+  check_duty(pump, added, line)
+}
+
 fn Spot.boost(edit self, pump: Model, line: Str) {
   setting = F64(field(line, "set"))
   expect field(line, "gpm") == @gpm
@@ -87,15 +94,10 @@ fn check_on_the_hill(asked: Hill) -> Bool {
   reply = ask(asked)
   if reply.lines[0] == "REFUSED 1" { return false }
   hill = reply.carried_out(asked)
-  setting = F64(field(reply.line("pump"), "set"))
-  check_duty(hill.kit.models[hill.pump], setting, reply.line("pump"))
+  setting = F64(reply.setting_at_water(hill))
+  check_at_water(hill.kit.models[hill.pump], setting, reply.line("pump"))
   if hill.extra_at(:beside) is some(twin) {
-    line = reply.line_of(twin)
-    check_duty(
-      hill.kit.models[twin.model],
-      if field(line, "gpm") == 0 { 0.0 } else { setting },
-      line,
-    )
+    check_at_water(hill.kit.models[twin.model], setting, reply.line_of(twin))
   }
 
   follow(hill, reply, 0, Spot { gpm: hill.gpm(0), flowing: setting, standing: setting })

@@ -222,6 +222,10 @@ proof fn is_as_good(plan: Plan, drops: [Psi], needs: Needs, margin: Size?, other
     if plan.flow.layout.twin is some(twin) and other.pumping.share > 0 {
       more_flow_gets_less_pressure(twin.model, 0, other.pumping.share)
     }
+
+    if other.pumping.share < plan.flow.gpm[0] {
+      more_flow_gets_less_pressure(plan.flow.layout.pump, 0, plan.flow.gpm[0] - other.pumping.share)
+    }
   }
 }
 
