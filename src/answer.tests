@@ -286,6 +286,34 @@ test "a second pump is proposed when its check valve saves a hose" {
     ]
 }
 
+// The couplings at 200, 300 and 400 feet leave 91, 117 and 95 psi to spare.
+test "a second pump goes on a shut branch, if its valve there saves a hose" {
+  lay: List<Str> = [
+    "PLAN 6 portable",
+    "hose pump wye 1.5 100 0",
+    "hose wye a 1 100 0",
+    "hose wye b 1.5 1000 600",
+    "hose wye c 0.75 100 0",
+    "nozzle a tip-10 open",
+    "nozzle c tip-10 open",
+  ]
+  expect reply_to(lay + ["nozzle b tip-10 open"])[0] == "SECOND-PUMP 6"
+  expect reply_to(lay + ["nozzle b tip-10 shut"]) == [
+    "SECOND-PUMP 6",
+    "pump portable set=63 gpm=20 reserve=247",
+    "pump2 portable set=0 gpm=0 reserve=360",
+    "place between wye b distance=300 height=180",
+    "weakest c",
+    "hose pump wye gpm=20 friction=2 peak=79",
+    "hose wye a gpm=10 friction=3 peak=79",
+    "hose wye pump2 gpm=0 friction=0 peak=79",
+    "hose pump2 b gpm=0 friction=0 peak=183",
+    "hose wye c gpm=10 friction=11 peak=79",
+    "nozzle a gpm=10 psi=59 gate=9",
+    "nozzle c gpm=10 psi=50 gate=0",
+  ]
+}
+
 // The flank needs 73.172 psi at the wye, and gets 73.224. Set to 74, the second pump would put
 // 200.294 psi in the gully's hose.
 test "a second pump that's only there for its valve isn't turned up until it bursts a hose" {
