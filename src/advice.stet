@@ -3,7 +3,7 @@ import ./flow { Flow, Overflow }
 import ./gauge { round_settings }
 import ./layout { Layout }
 import ./plan { Plan, Safe, hoses_hold, leaves, pumps_cope }
-import ./second_pump { adds_a_pump }
+import ./second_pump { adds_a_pump, is_past_saving }
 import ./settings { delivers, is_no_higher, meets, safe_is_a_margin }
 import ./share { best_share }
 import ./units { Step }
@@ -24,6 +24,9 @@ pub fn advise(layout: Layout) -> Advice {
         if other.flow.layout == layout and delivers(other) { is_no_higher(plan, other) }
       }
   }
+
+  // With fewer than eight pumps placed, nothing is refused that the spare would save.
+  claim if result is :refused(_) and layout.placed_count() < 8 { is_past_saving(layout) }
 
   claim if result is :overflow(problem) { Flow.through(layout) fails found and found == problem }
 

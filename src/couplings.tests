@@ -1,6 +1,6 @@
 // Unrolls each hill's hoses a foot at a time, as a crew would, and notes where they're joined.
 import random
-import ./hills { Hill, Place, random_hill, random_kit, round_kit }
+import ./hills { Extra, Hill, Place, random_camp_below_ridge, random_hill, random_kit, round_kit }
 import ./model { ask }
 
 // Goes on from a point, with `left` feet of the hose that arrived there still to unroll.
@@ -73,4 +73,35 @@ test "among placed pumps, the spare is only ever sent to a joint that's free" {
   }
 
   expect counted_on >= 50
+}
+
+// Puts the spare in at each free place in turn, as a crew that didn't believe a refusal might.
+fn check_refusal(hill: Hill) {
+  var places: List<Place> = [:beside]
+  unroll(hill, 0, 0, edit places)
+  for place in places {
+    if hill.extra_at(place) is not none or (place is :at(point) and hill.is_end(point)) { continue }
+    spare = Extra { name: "spare", model: hill.spare, place }
+    verdict = ask(Hill { ..hill, extras: hill.extras + [spare] }).lines[0]
+    expect verdict is "REFUSED 1" | "SECOND-PUMP 1"
+  }
+}
+
+test "no lay is refused that would be approved with the spare at some free joint" {
+  set_time_limit(120s)
+  var rng = random.new(22), refused = 0
+  for index in 0..500 {
+    kit = if index % 2 == 0 { round_kit() } else { random_kit(edit rng) }
+    for bare in [
+      random_hill(edit rng, kit).with_high_branches(),
+      random_camp_below_ridge(edit rng, kit),
+    ] {
+      hill = if index % 3 == 0 { bare.with_pumps(edit rng, 3) } else { bare }
+      if ask(hill).lines[0] != "REFUSED 1" { continue }
+      check_refusal(hill)
+      refused += 1
+    }
+  }
+
+  expect refused >= 200
 }

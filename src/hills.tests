@@ -269,7 +269,7 @@ pub fn random_camp_below_ridge(edit rng: random.Rng, take kit: Kit) -> Hill {
 
 pub fn Hill.start(self, point: Int) -> Int { point - 1 - @legs[point - 1].back % point }
 
-fn Hill.is_end(self, point: Int) -> Bool {
+pub fn Hill.is_end(self, point: Int) -> Bool {
   every next in 1..=@legs.size { @start(next) != point }
 }
 

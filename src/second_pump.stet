@@ -8,13 +8,15 @@ import ./settings
 import ./share { best_share }
 import ./units { Gpm }
 
-// `proposed` is the layout with the spare added, beside the first pump or at a coupling, and with
-// nothing else changed.
+// `proposed` is the layout with the spare added, beside the first pump or at a free coupling, and
+// with nothing else changed.
 pub spec fn adds_a_pump(layout: Layout, proposed: Layout) -> Bool {
   spare = Placed { name: second_pump_name, model: layout.spare }
   adds_twin(layout, proposed, spare) or any at in 0..layout.points.size {
     (adds_relay(layout, proposed, at, spare) and is_coupling(layout, at))
-      or (is_split_of(layout, proposed, at, spare) and ends_at_coupling(proposed, at))
+      or (is_split_of(layout, proposed, at, spare)
+        and ends_at_coupling(proposed, at)
+        and is_apart(proposed, at))
   }
 }
 
@@ -32,10 +34,24 @@ spec fn ends_at_coupling(layout: Layout, at: Int) -> Bool {
     and (feed.line_before + feed.length) % feed.hose.section_feet == 0
 }
 
+// A pump that splits a stretch is short of that stretch's end, and of any other pump that splits
+// it.
+spec fn is_apart(layout: Layout, at: Int) -> Bool {
+  near = layout.points.get(at)?.feed else return false
+  far = layout.points.get(at + 1)?.feed else return false
+  far.length > 0 and (near.length > 0 or not layout.is_partway(near.from))
+}
+
+// No free place for the spare makes the layout safe, at any settings.
+pub spec fn is_past_saving(layout: Layout) -> Bool {
+  every other: Safe { not adds_a_pump(layout, other.plan.flow.layout) }
+}
+
 // Tries beside the first pump, and then at each free coupling that water flows through, in the
 // request's order. Returns the safe plan with the widest margin, and of equals the first.
 pub fn best_plan(flow: Flow, share: Gpm) -> Safe? {
   claim if result is some(safe) { adds_a_pump(flow.layout, safe.plan.flow.layout) }
+  claim if result is none and flow.layout.placed_count() < 8 { is_past_saving(flow.layout) }
 
   if flow.layout.placed_count() >= max_placed { return none }
   spare = Frozen.of(Placed { name: second_pump_name, model: flow.layout.spare })
