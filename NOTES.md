@@ -27,7 +27,7 @@ None.
 - Pressure mustn't fall below 0 at any point that water has to flow through. A shut branch needs no pressure, but has to hold what reaches it.
 - The water above a hose weighs 0.434 psi for each foot down to the hose's lower end. That weight doesn't add to the pumps' pressure, and never helps to serve a nozzle or to feed a pump.
 - Being exactly at a rating, a capacity or a nozzle's pressure is allowed. No margin of safety is added to the tables'.
-- The spare goes where the pump or hose that's nearest its limit has the most whole psi to spare. Of equal places, `beside pump` comes first, and then the earliest along the request's hoses. It goes only where water flows, and never straight behind a nozzle. With eight pumps placed, it isn't proposed.
+- The spare goes where the pump or hose that's nearest its limit has the most whole psi to spare. Of equal places, `beside pump` comes first, and then the earliest along the request's hoses. It may go on a shut branch, but never straight behind a nozzle. With eight pumps placed, it isn't proposed.
 - A pump with no flow counts toward that margin, with the `reserve` that its line shows.
 - A `gauge` line changes no verdict, place or share. Once those and the settings are chosen, each setting is rounded up to a multiple of its step, working outward from the water, unless that would break rule 2 or 4. Two pumps that share the flow are rounded together or not at all.
 - A reply shows a coupling's height rounded to a foot toward its stretch's start, but the pressures are for its exact height. So are those of a placed pump.

@@ -209,21 +209,25 @@ test "a shut branch above the pump's reach needs no pressure, and bears only its
   expect lines.has("hose ledge summit gpm=0 friction=0 peak=44")
 }
 
-// A valve at the foot of the shut branch wouldn't save that branch's own hose.
-test "a shut branch that its own water would burst is refused" {
-  expect reply_to([
+fn shut_summit(ledge: Int, summit: Int) -> List<Text> {
+  reply_to([
     "PLAN 7 mini",
     "hose pump a 1 400 0",
-    "hose pump ledge 1 1000 500",
-    "hose ledge summit 1 1000 900",
+    "hose pump ledge 1 1000 {ledge}",
+    "hose ledge summit 1 1000 {summit}",
     "nozzle a tip-10 open",
     "nozzle summit tip-10 shut",
   ])
-    == [
-      "REFUSED 7",
-      "hose-bursts pump a peak=391 rated=300",
-      "hose-bursts pump ledge peak=391 rated=300",
-    ]
+}
+
+// This hose holds 691 feet of water. One valve can split 900 feet, but not 1,500.
+test "a shut branch that its own water would burst gets a valve partway up, or else is refused" {
+  expect shut_summit(500, 900).has("place between pump ledge distance=700 height=350")
+  expect shut_summit(1000, 1500) == [
+    "REFUSED 7",
+    "hose-bursts pump a peak=651 rated=300",
+    "hose-bursts pump ledge peak=651 rated=300",
+  ]
 }
 
 // A line that's shut but still full goes up to a ridge, and a thin hose is worked at the bottom.
@@ -238,8 +242,14 @@ fn camp_below_ridge(id: Int, height: Int) -> List<Text> {
   ])
 }
 
-test "a hose that the water in a shut branch would burst is refused" {
-  expect camp_below_ridge(1, 600) == ["REFUSED 1", "hose-bursts wye camp peak=261 rated=200"]
+test "a hose that the water in a shut branch would burst gets a valve, or else is refused" {
+  expect camp_below_ridge(1, 600).has("place between wye ridge distance=600 height=180")
+  expect camp_below_ridge(1, 1200) == [
+    "REFUSED 1",
+    "hose-bursts pump wye peak=521 rated=300",
+    "hose-bursts wye ridge peak=521 rated=300",
+    "hose-bursts wye camp peak=521 rated=200",
+  ]
 }
 
 // 460 feet of water weigh 199.64 psi, and 461 weigh 200.074.
@@ -253,7 +263,7 @@ test "the water above a hose counts in its peak, and doesn't help to serve a noz
     "hose wye camp gpm=5 friction=2 peak=200",
     "nozzle camp gpm=5 psi=30 gate=0",
   ]
-  expect camp_below_ridge(2, 461) == ["REFUSED 2", "hose-bursts wye camp peak=201 rated=200"]
+  expect camp_below_ridge(2, 461)[0] == "SECOND-PUMP 2"
 }
 
 // One pump could serve both nozzles at 145 psi, but the ridge's water would burst the camp's hose.

@@ -255,19 +255,18 @@ fn Hill.along_leg(self, point: Int, distance: Int) -> Int {
   @along_line(@start(point)) + distance
 }
 
-// Every free place for the spare that water flows through, in the order that settles a tie.
+// Every free place for the spare, in the order that settles a tie.
 fn Hill.places(self) -> List<Place> {
   if @extras.size == 8 { return [] }
   var places: List<Place> = [:beside, :at(0)]
   for index, leg in @legs {
     point = index + 1
-    if @gpm(point) == 0 { continue }
     section = @kit.kinds[leg.kind].section
     for distance in 0..leg.length {
       if @along_leg(point, distance) % section == 0 { places.push(:along(point, distance)) }
     }
 
-    if @open_tip(point) is none and @along_line(point) % section == 0 { places.push(:at(point)) }
+    if not @is_end(point) and @along_line(point) % section == 0 { places.push(:at(point)) }
   }
 
   places.filter(place => @extra_at(place) is none)

@@ -89,7 +89,7 @@ test "a pump on a shut branch is set to 0, and its valve still counts" {
     "hose wye ridge 1.5 2000 600",
     "nozzle camp mop-5 open",
     "nozzle ridge tip-10 shut",
-  ])[0] == "REFUSED 3"
+  ])[0] == "SECOND-PUMP 3"
 }
 
 test "the first pump is turned up to spare a small one on a branch" {

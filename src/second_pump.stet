@@ -47,8 +47,8 @@ pub spec fn is_past_saving(layout: Layout) -> Bool {
   every other: Safe { not adds_a_pump(layout, other.plan.flow.layout) }
 }
 
-// Tries beside the first pump, and then at each free coupling that water flows through, in the
-// request's order. Returns the safe plan with the widest margin, and of equals the first.
+// Tries beside the first pump, and then at each free coupling in the request's order, even on a
+// shut branch. Returns the safe plan with the widest margin, and of equals the first.
 pub fn best_plan(flow: Flow, share: Gpm) -> Safe? {
   claim if result is some(safe) { adds_a_pump(flow.layout, safe.plan.flow.layout) }
   claim if result is none and flow.layout.placed_count() < 8 { is_past_saving(flow.layout) }
@@ -64,7 +64,6 @@ pub fn best_plan(flow: Flow, share: Gpm) -> Safe? {
   for at, point in flow.layout.points {
     invariant if best is some(safe) { adds_a_pump(flow.layout, safe.plan.flow.layout) }
 
-    if flow.gpm[at] == 0 { continue }
     if point.feed is some(feed) {
       for distance in feed.first_coupling()..feed.length by feed.hose.section_feet {
         if distance == 0 and flow.layout.is_partway(feed.from) { continue }

@@ -61,6 +61,18 @@ def check_largest_with_pumps():
         assert reply.startswith(f"{verdict} large\n"), reply
 
 
+def check_largest_shut_branch():
+    """Nearly all the hose is on a shut branch, which needs a valve halfway up."""
+    points = ["pump"] + [f"p{number}" for number in range(1, 200)]
+    lines = ["PLAN large portable", "hose pump camp 2.5 500 0", "nozzle camp mop-5 open"]
+    lines += [f"hose {points[i]} {points[i + 1]} 2.5 500 {i * 5}" for i in range(199)]
+    lines += ["nozzle p199 mop-5 shut"]
+    start = time.monotonic()
+    reply = receive(send("\n".join(lines).ljust(8192), "127.0.0.5"))
+    assert time.monotonic() - start < 1
+    assert reply.startswith("SECOND-PUMP large\n") and "\nplace at p100\n" in reply, reply
+
+
 def check_largest_with_gauge():
     """All nine settings are rounded, whether the ninth pump is proposed or placed."""
     for count in [7, 8]:
@@ -109,6 +121,7 @@ with subprocess.Popen(command(SAMPLE_TABLES), stdout=subprocess.PIPE, text=True)
     try:
         assert server.stdout.readline() == f"listening on 127.0.0.1:{PORT}\n"
         check_largest_with_pumps()
+        check_largest_shut_branch()
         check_largest_with_gauge()
         check_requests()
         check_flood()
