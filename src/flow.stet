@@ -142,3 +142,10 @@ proof fn only_one_balance(layout: Layout, one: [Gpm], other: [Gpm], first: Int) 
   if first >= one.size { return }
   only_one_balance(layout, one, other, first + 1)
 }
+
+pub proof fn only_one_flow(one: Flow, other: Flow) {
+  require one.layout == other.layout
+  claim one == other
+
+  only_one_balance(one.layout, one.gpm, other.gpm, 0)
+}
