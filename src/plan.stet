@@ -80,7 +80,7 @@ pub spec fn added_at(plan: Plan, at: Int) -> Int {
   sent_on(plan.pumping, at, arriving).units - arriving.units
 }
 
-// Each pump that water flows through is fed, and is within its table.
+// Each running pump is fed, and each that water flows through is within its table.
 pub spec fn pumps_cope(plan: Plan) -> Bool {
   feeds_pumps(plan)
     and can_supply(plan.flow, plan.pumping.share, plan.flowing[0].units)
@@ -91,12 +91,12 @@ pub spec fn pumps_cope(plan: Plan) -> Bool {
     }
 }
 
-// Each pump in the line that water flows through gets the pressure that its intake needs, and
-// nothing else in the line adds any.
+// Each pump in the line that water flows through is stopped, or gets the pressure that its intake
+// needs. Nothing else in the line adds any.
 pub spec fn feeds_pumps(plan: Plan) -> Bool {
   every at, point in plan.flow.layout.points {
     if point.relay is some(relay) and plan.flow.gpm[at] > 0 {
-      plan.flowing[at] >= relay.model.min_intake_psi
+      plan.pumping.relay_setting(at) == 0 or plan.flowing[at] >= relay.model.min_intake_psi
     } else {
       plan.pumping.relay_setting(at) == 0
     }
