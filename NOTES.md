@@ -7,7 +7,7 @@ None.
 1. The flow into every junction equals the flow out, in the whole gpm that the reply shows.
 2. No layout is approved or proposed in which a hose would exceed its rating, whichever nozzles are shut and whichever pumps stop.
 3. No layout is approved or proposed in which an open nozzle gets less than its rated pressure.
-4. No pump is asked for more than its table says it can give, and none that water flows through gets less than its intake needs.
+4. No pump is asked for more than its table says it can give, and none that's running gets less than its intake needs.
 5. Equipment that's missing from the tables is named, and never guessed at.
 6. Nobody is sent for another pump if those in place would do, whichever of them run.
 7. The spare is only ever sent to a free coupling, or beside the first pump. No placed pump is moved.
@@ -31,7 +31,7 @@ None.
 - A pump with no flow counts toward that margin, with the `reserve` that its line shows.
 - A `gauge` line changes no verdict, place or share. Once those and the settings are chosen, each setting is rounded up to a multiple of its step, working outward from the water, unless that would break rule 2 or 4. Two pumps that share the flow are rounded together or not at all.
 - A reply shows a coupling's height rounded to a foot toward its stretch's start, but the pressures are for its exact height. So are those of a placed pump.
-- A pump in the line never lowers the pressure that reaches it. One that already gets enough is set to 0, and its intake and table still count. One with no flow is set to 0, adds nothing and needs no intake pressure. Every valve counts. One whose setting was rounded for a gauge keeps it, even if more than that now reaches it.
+- A pump in the line never lowers the pressure that reaches it. One that already gets enough is set to 0, and is stopped. It needs only the 0 psi that any point does, but the flow has to be within its table. One with no flow is set to 0, adds nothing and needs no intake pressure. Every valve counts. One whose setting was rounded for a gauge keeps it, even if more than that now reaches it.
 - A pump beside the first takes the whole gpm that lets those running give the most pressure, and of equals the least. That may be none, or all. If both take some, they have the same setting. If the two can't carry the flow, there's one `pump-flow` line, for the first pump and the whole flow.
 - Wherever a pump stands in the line is a coupling, and the count starts again there. The couplings before it stay where they were. A pump at `distance=0` makes its point a coupling too, so the spare may go `at` that point.
 - Of equally weak nozzles, the one on the earlier `hose` line is named.

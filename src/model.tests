@@ -162,7 +162,7 @@ fn Lay.boost(self, node: Node, take water: Water, setting: Int) -> Water {
   model = @hill.kit.models[extra.model]
   water.margin = min(water.margin, model.reserve(node.gpm, node.added(water, setting)))
   if node.gpm == 0 { return water }
-  if water.flowing < model.intake { water.margin = -1 }
+  if setting > 0 and water.flowing < model.intake { water.margin = -1 }
   water.flowing = max(water.flowing, setting * 1000)
   water.standing = max(water.standing, setting * 1000)
   water
@@ -357,12 +357,12 @@ fn Lay.instructions(self, setup: Setup) -> List<Text> {
   @opening_lines(setup, gauges) + ["weakest {weakest}"] + hoses + nozzles
 }
 
-// What has to reach a node for the nozzle, the ridge or the pump's intake there, and for all that
-// it feeds before another pump.
+// What has to reach a node for the nozzle or the ridge there, and for all that it feeds. A pump
+// needs that much to stop, or its intake pressure to run, and gets the lesser.
 fn Lay.need_at(self, at: Int) -> Int {
   node = @nodes[at]
-  if node.extra is some(extra) { return @hill.kit.models[extra.model].intake }
-  max(node.tip?.needs else 0, @need_from(at))
+  need = max(node.tip?.needs else 0, @need_from(at))
+  if node.extra is some(extra) { min(need, @hill.kit.models[extra.model].intake) } else { need }
 }
 
 // What has to leave a node, for the same.

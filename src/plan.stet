@@ -263,9 +263,10 @@ fn Plan.starves_a_pump(self) -> Bool {
   claim result == not feeds_pumps(self)
 
   any at, point in @flow.layout.points {
+    is_running = @pumping.relay_setting(at) != 0
     match point.relay {
-      some(relay) if @flow.gpm[at] > 0 => @flowing[at] < relay.model.min_intake_psi
-      else => @pumping.relay_setting(at) != 0
+      some(relay) if @flow.gpm[at] > 0 => is_running and @flowing[at] < relay.model.min_intake_psi
+      else => is_running
     }
   }
 }

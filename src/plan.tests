@@ -100,10 +100,18 @@ test "each of several relays has to be fed, and to keep within its table" {
   expect not two_relays(35, 35, 121).is_safe()
 }
 
-test "a relay that's set to 0 passes on what reaches it, and still has to be fed" {
+test "a relay that's set to 0 passes on what reaches it, which has to feed the next" {
   expect two_relays(60, 0, 75).flowing == [60, 35, 10, 50]
   expect two_relays(60, 0, 75).is_safe()
   expect not two_relays(59, 0, 75).is_safe()
+}
+
+// 242 psi leaves nothing at the ridge, where a running pump needs 20.
+test "a stopped relay needs only the 0 psi that any point does, but one that's set to 1 needs more" {
+  expect two_stretches("portable", 500, 0, 242).with_relay(0).is_safe()
+  expect not two_stretches("portable", 500, 0, 241).with_relay(0).is_safe()
+  expect not two_stretches("portable", 500, 0, 261).with_relay(1).is_safe()
+  expect two_stretches("portable", 500, 0, 262).with_relay(1).is_safe()
 }
 
 test "no pressure is added, and no flow is shared, where there's no pump" {

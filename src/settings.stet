@@ -20,7 +20,7 @@ pub spec fn is_no_higher(plan: Plan, other: Plan) -> Bool {
   }
 }
 
-// Every open nozzle is served and every pump is fed, whether or not the equipment can take it.
+// Every open nozzle is served and every running pump is fed, even if the equipment can't take it.
 pub spec fn delivers(plan: Plan) -> Bool { serves_nozzles(plan) and feeds_pumps(plan) }
 
 // The plan does that for this flow, and leaves any margin that's given.
@@ -157,16 +157,17 @@ fn least_arriving(flow: Flow, at: Size, outlet: Psi, ceiling: Psi?, margin: Size
   claim if result is some(least) { least.units == arrival(flow, at, outlet, ceiling, margin) }
 
   own = try need(flow, at)
-  relay = flow.layout.points[at].relay else return max(own, outlet)
+  unaided = max(own, outlet)  // with no pump there, or one that's stopped
+  relay = flow.layout.points[at].relay else return unaided
   fed = max(own, relay.model.min_intake_psi)
-  spare = Psi(margin else return fed)
+  spare = Psi(margin else return min(unaided, fed))
 
   // A pump that would come too near a hose's rating has to stay at 0, and pass on what it gets.
   setting = Psi(round_up(outlet))
   may_run = not (ceiling is some(highest) and setting + spare > highest)
   match relay.model.capacity_at(flow.gpm[at]) {
-    some(most) if may_run => max(fed, min(outlet, setting + spare - most))
-    else => max(fed, outlet)
+    some(most) if may_run => min(unaided, max(fed, setting + spare - most))
+    else => unaided
   }
 }
 

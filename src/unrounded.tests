@@ -53,7 +53,7 @@ fn Spot.boost(edit self, pump: Model, line: Str) {
     return check_duty(pump, 0.0, line)
   }
 
-  expect is_at_most(psi(pump.intake), @flowing)
+  expect setting == 0.0 or is_at_most(psi(pump.intake), @flowing)
   check_duty(pump, max(0.0, setting - @flowing), line)
   @flowing = max(@flowing, setting)
   @standing = max(@standing, setting)

@@ -34,13 +34,14 @@ spec fn are_ceilings(layout: Layout, drops: [Psi], ceilings: [Psi?], first: Int)
 spec fn arrival(flow: Flow, at: Int, outlet: Psi, ceiling: Psi?, margin: Size?) -> Int {
   point = flow.layout.points.get(at) else return 0
   own = point.open_nozzle?.psi.units else 0
-  relay = point.relay else return max(own, outlet.units)
+  unaided = max(own, outlet.units)
+  relay = point.relay else return unaided
   fed = max(own, relay.model.min_intake_psi.units)
-  psi = margin else return fed
+  psi = margin else return min(unaided, fed)
   wanted = (outlet.units.ceil_div(1000) + psi) * 1000
-  most = relay.model.capacity_at(flow.gpm[at]) else return max(fed, outlet.units)
-  if ceiling is some(highest) and wanted > highest.units { return max(fed, outlet.units) }
-  max(fed, min(outlet.units, wanted - most.units))
+  most = relay.model.capacity_at(flow.gpm[at]) else return unaided
+  if ceiling is some(highest) and wanted > highest.units { return unaided }
+  min(unaided, max(fed, wanted - most.units))
 }
 
 spec fn Needs.arrival_at(self, flow: Flow, at: Int, margin: Size?) -> Int {
