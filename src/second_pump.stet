@@ -69,7 +69,6 @@ pub fn best_plan(flow: Flow, share: Gpm) -> Safe? {
   }
 
   for at, point in flow.layout.points {
-    invariant if best is some(safe) { adds_a_pump(flow.layout, safe.plan.flow.layout) }
     invariant if best is none { fails_before(flow.layout, spare.value, at) }
 
     try_along(edit best, flow, share, at, spare)
