@@ -22,6 +22,7 @@ None.
 - Packets are taken to arrive whole, so there's no `END` line.
 - The crews' network is trusted. Requests are worked out in turn, so a flood of large layouts delays the small ones.
 - Water loses 0.434 psi for each foot that it rises. Losses in fittings and on the first pump's suction side aren't counted, unless the tables allow for them.
+- Nothing limits the pressure in a pump's casing. Its table limits only what it adds.
 - Between two rows, a table is read along a straight line. A flow below the first row reads as that row, but a hose with no flow has no friction. Nothing is read past the last row.
 - Pressures are worked out in thousandths of a psi. A reply rounds friction, peaks and needs up, and the other pressures down.
 - Pressure mustn't fall below 0 at any point that water has to flow through. A shut branch needs no pressure, but has to hold what reaches it.

@@ -1,4 +1,5 @@
 # Reviews
+The owner has since decided all nine gaps below. Gaps 1, 2, 3, 6 and 9 are fixed, and the rest stay as built.
 
 ## 2027-01-08, at 136a091
 **No bug found.** All of this was sent to the built server over UDP.
