@@ -16,6 +16,7 @@ None.
 10. Every figure in an approval or a proposal is true of the settings that it shows.
 11. A layout with `gauge 1` gets the same reply as with no `gauge` line.
 12. Every setting is on one of the gauge's marks, or says `do-not-round`, and never both.
+13. With fewer than eight pumps placed, no lay is refused that the spare would save at any free place.
 
 ## Other rules
 - There are no built-in tables.
