@@ -1,7 +1,59 @@
-// Unrolls each hill's hoses a foot at a time, as a crew would, and notes where they're joined.
+// Where the couplings are. After the worked cases, this unrolls each drawn hill's hoses a foot at a
+// time, as a crew would, and notes where they're joined.
 import random
 import ./hills { Extra, Hill, Place, random_camp_below_ridge, random_hill, random_kit, round_kit }
 import ./model { ask }
+import ./samples { reply_to }
+
+// The ridge is 1,570 feet along a line of 100-foot hoses.
+test "a second pump goes at the coupling past a ridge that has none" {
+  expect reply_to([
+    "PLAN 5 portable",
+    "hose pump gully 1 630 120",
+    "hose gully ridge 1 940 400",
+    "hose ridge top 1 1430 750",
+    "nozzle top tip-10 open",
+  ])
+    == [
+      "SECOND-PUMP 5",
+      "pump portable set=237 gpm=10 reserve=98",
+      "pump2 portable set=234 gpm=10 reserve=121",
+      "place between ridge top distance=30 height=407",
+      "weakest top",
+      "hose pump gully gpm=10 friction=16 peak=237",
+      "hose gully ridge gpm=10 friction=24 peak=185",
+      "hose ridge pump2 gpm=10 friction=1 peak=64",
+      "hose pump2 top gpm=10 friction=35 peak=234",
+      "nozzle top gpm=10 psi=50 gate=0",
+    ]
+}
+
+test "a change of kind starts the count of couplings again" {
+  lines = reply_to([
+    "PLAN 6 portable",
+    "hose pump ridge 1.5 1550 390",
+    "hose ridge top 1 1450 750",
+    "nozzle top tip-10 open",
+  ])
+  expect lines[1].starts_with("pump portable set=223 ")
+  expect lines[2].starts_with("pump2 portable set=216 ")
+  expect lines[3] == "place between ridge top distance=200 height=439"
+}
+
+test "a wye starts the count of couplings again, even if its other branch is shut" {
+  lines = reply_to([
+    "PLAN 7 portable",
+    "hose pump wye 1 1550 390",
+    "hose wye top 1 1450 750",
+    "hose wye spot 1 100 390",
+    "nozzle top tip-10 open",
+    "nozzle spot mop-5 shut",
+  ])
+  expect lines[1].starts_with("pump portable set=242 ")
+  expect lines[2].starts_with("pump2 portable set=230 ")
+  expect lines[3] == "place between wye top distance=100 height=414"
+  expect lines.has("hose wye spot gpm=0 friction=0 peak=73")
+}
 
 // Goes on from a point, with `left` feet of the hose that arrived there still to unroll.
 fn unroll(hill: Hill, point: Int, left: Int, edit couplings: List<Place>) {

@@ -1,4 +1,5 @@
-import ./samples { layout_of, placed }
+// How two pumps side by side share the flow, with the sample tables.
+import ./samples { layout_of, placed, reply_to }
 
 fn share_of(first: Str, twin: Str, nozzles: [Str]) -> Gpm {
   var lines: List<Text> = ["PLAN 1 {first}"]
@@ -29,4 +30,26 @@ test "the first pump keeps some of the flow if that gives more pressure" {
 test "a flow that's past both tables together isn't shared" {
   expect share_of("mini", "mini", ["fog-60", "fog-20", "fog-20"]) == 50
   expect share_of("mini", "mini", ["fog-60", "fog-60"]) == 0
+}
+
+// A portable pump's table ends at 80 gpm, so one in the line couldn't help.
+test "a flow that's too much for one pump is shared with a second beside it" {
+  lines = reply_to([
+    "PLAN 7 portable",
+    "hose pump wye 2.5 100 0",
+    "hose wye a 1.5 100 0",
+    "hose wye b 1.5 100 0",
+    "hose wye c 1 100 0",
+    "nozzle a fog-60 open",
+    "nozzle b fog-60 open",
+    "nozzle c mop-5 open",
+  ])
+  expect lines[..6] == [
+    "SECOND-PUMP 7",
+    "pump portable set=116 gpm=63 reserve=40",
+    "pump2 portable set=116 gpm=62 reserve=45",
+    "place beside pump",
+    "weakest a",
+    "hose pump wye gpm=125 friction=4 peak=116",
+  ]
 }
