@@ -55,6 +55,27 @@ test "a wye starts the count of couplings again, even if its other branch is shu
   expect lines.has("hose wye spot gpm=0 friction=0 peak=73")
 }
 
+test "a third pump goes at a coupling that's counted from the placed one" {
+  expect reply_to([
+    "PLAN 2 portable",
+    "hose pump top 1.5 5000 1200",
+    "nozzle top fog-20 open",
+    "placed road portable between pump top distance=1750",
+  ])
+    == [
+      "SECOND-PUMP 2",
+      "pump portable set=227 gpm=20 reserve=83",
+      "placed road portable set=257 gpm=20 reserve=73",
+      "pump2 portable set=248 gpm=20 reserve=82",
+      "place between pump top distance=3750 height=900",
+      "weakest top",
+      "hose pump road gpm=20 friction=25 peak=227",
+      "hose road pump2 gpm=20 friction=28 peak=257",
+      "hose pump2 top gpm=20 friction=18 peak=248",
+      "nozzle top gpm=20 psi=100 gate=0",
+    ]
+}
+
 // Goes on from a point, with `left` feet of the hose that arrived there still to unroll.
 fn unroll(hill: Hill, point: Int, left: Int, edit couplings: List<Place>) {
   var ends = List<Int>()

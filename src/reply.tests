@@ -36,3 +36,24 @@ test "of two equally weak nozzles, the one on the earlier hose is named" {
     "nozzle left tip-10 open",
   ]).has("weakest left")
 }
+
+test "placed pumps are listed in the request's order, and hoses in the line's" {
+  expect reply_to([
+    "PLAN 2 portable",
+    "hose pump top 1.5 5000 1200",
+    "nozzle top fog-20 open",
+    "placed rock portable between pump top distance=3750",
+    "placed road portable between pump top distance=1750",
+  ])
+    == [
+      "APPROVED 2",
+      "pump portable set=227 gpm=20 reserve=83",
+      "placed rock portable set=248 gpm=20 reserve=82",
+      "placed road portable set=257 gpm=20 reserve=73",
+      "weakest top",
+      "hose pump road gpm=20 friction=25 peak=227",
+      "hose road rock gpm=20 friction=28 peak=257",
+      "hose rock top gpm=20 friction=18 peak=248",
+      "nozzle top gpm=20 psi=100 gate=0",
+    ]
+}

@@ -61,3 +61,70 @@ test "a second pump that already gets enough pressure is set to 0" {
       "nozzle flank gpm=10 psi=112 gate=62",
     ]
 }
+
+test "the first pump is turned up to spare a small one on a branch" {
+  expect reply_to([
+    "PLAN 4 portable",
+    "hose pump wye 1.5 1000 100",
+    "hose wye left 1 1500 500",
+    "hose wye right 1 1500 500",
+    "nozzle left tip-10 open",
+    "nozzle right tip-10 open",
+    "placed l mini between wye left distance=700",
+    "placed r portable between wye right distance=700",
+  ])
+    == [
+      "APPROVED 4",
+      "pump portable set=254 gpm=20 reserve=56",
+      "placed l mini set=163 gpm=10 reserve=45",
+      "placed r portable set=163 gpm=10 reserve=270",
+      "weakest left",
+      "hose pump wye gpm=20 friction=14 peak=254",
+      "hose wye l gpm=10 friction=18 peak=211",
+      "hose l left gpm=10 friction=20 peak=163",
+      "hose wye r gpm=10 friction=18 peak=211",
+      "hose r right gpm=10 friction=20 peak=163",
+      "nozzle left gpm=10 psi=50 gate=0",
+      "nozzle right gpm=10 psi=50 gate=0",
+    ]
+}
+
+fn pump_on_ridge(id: Int, length: Int, ridge: Int, top: Int) -> List<Text> {
+  reply_to([
+    "PLAN {id} mini",
+    "hose pump ridge 1.5 {length} {ridge}",
+    "hose ridge top 1.5 500 {top}",
+    "nozzle top tip-10 open",
+    "placed a portable at ridge",
+  ])
+}
+
+// Less than 1 psi reaches the ridge, and the fall does the rest.
+test "a stopped pump needs no pressure at its intake" {
+  expect pump_on_ridge(7, length: 500, ridge: 220, top: 50) == [
+    "APPROVED 7",
+    "pump mini set=98 gpm=10 reserve=12",
+    "placed a portable set=0 gpm=10 reserve=335",
+    "weakest top",
+    "hose pump ridge gpm=10 friction=2 peak=98",
+    "hose ridge top gpm=10 friction=2 peak=77",
+    "nozzle top gpm=10 psi=72 gate=22",
+  ]
+}
+
+test "one that has to run still does" {
+  expect pump_on_ridge(7, length: 500, ridge: 220, top: 200)[..5] == [
+    "SECOND-PUMP 7",
+    "pump mini set=59 gpm=10 reserve=51",
+    "placed a portable set=44 gpm=10 reserve=311",
+    "pump2 mini set=118 gpm=10 reserve=51",
+    "place at pump",
+  ]
+}
+
+// To stop, it would need 0, 8.6 or 52 psi. Its intake needs 20, and the climb to it costs 264.4.
+test "a refusal feeds a pump the lesser of its intake's need and what would let it stop" {
+  (top, needs) = each((430, 265), (500, 273), (600, 285))
+  expect pump_on_ridge(8, length: 1000, ridge: 600, top: top)
+    == ["REFUSED 8", "pump-short mini gpm=10 needs={needs} gives=110"]
+}

@@ -53,3 +53,66 @@ test "a flow that's too much for one pump is shared with a second beside it" {
     "hose pump wye gpm=125 friction=4 peak=116",
   ]
 }
+
+test "two pumps side by side share the flow" {
+  expect reply_to([
+    "PLAN 5 portable",
+    "hose pump top 2.5 1000 200",
+    "nozzle top fog-60 open",
+    "placed twin portable beside pump",
+  ])
+    == [
+      "APPROVED 5",
+      "pump portable set=195 gpm=30 reserve=85",
+      "placed twin portable set=195 gpm=30 reserve=85",
+      "weakest top",
+      "hose pump top gpm=60 friction=8 peak=195",
+      "nozzle top gpm=60 psi=100 gate=0",
+    ]
+}
+
+test "a weak pump beside the first takes no flow" {
+  lines = reply_to([
+    "PLAN 5 portable",
+    "hose pump top 2.5 1000 200",
+    "nozzle top tip-10 open",
+    "placed twin mini beside pump",
+  ])
+  expect lines[..3] == [
+    "APPROVED 5",
+    "pump portable set=142 gpm=10 reserve=193",
+    "placed twin mini set=0 gpm=0 reserve=120",
+  ]
+}
+
+test "a strong pump beside a weak first one runs alone" {
+  lay: List<Str> = [
+    "PLAN 3 mini",
+    "hose pump top 1.5 1000 300",
+    "nozzle top fog-20 open",
+    "placed big engine beside pump",
+  ]
+  expect reply_to(lay) == [
+    "APPROVED 3",
+    "pump mini set=0 gpm=0 reserve=120",
+    "placed big engine set=245 gpm=20 reserve=145",
+    "weakest top",
+    "hose pump top gpm=20 friction=14 peak=245",
+    "nozzle top gpm=20 psi=100 gate=0",
+  ]
+  expect reply_to(lay + ["gauge 10"])[1..3]
+    == ["pump mini set=0 gpm=0 reserve=120", "placed big engine set=250 gpm=20 reserve=140"]
+}
+
+test "so does a strong spare" {
+  expect reply_to(["PLAN 4 mini engine", "hose pump top 2.5 1000 200", "nozzle top fog-60 open"])
+    == [
+      "SECOND-PUMP 4",
+      "pump mini set=0 gpm=0 reserve=120",
+      "pump2 engine set=195 gpm=60 reserve=175",
+      "place beside pump",
+      "weakest top",
+      "hose pump top gpm=60 friction=8 peak=195",
+      "nozzle top gpm=60 psi=100 gate=0",
+    ]
+}

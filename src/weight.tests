@@ -197,3 +197,34 @@ test "a second pump between two whole feet of height adds nothing to the weight 
   expect lines.has("place between pump a distance=1300 height=0")
   expect lines.has("hose pump2 a gpm=20 friction=110 peak=217")
 }
+
+test "a pump on a shut branch is set to 0, and its valve still counts" {
+  expect reply_to([
+    "PLAN 3 portable",
+    "hose pump wye 1.5 100 0",
+    "hose wye camp 0.75 50 0",
+    "hose wye ridge 1.5 2000 600",
+    "nozzle camp mop-5 open",
+    "nozzle ridge tip-10 shut",
+    "placed mid portable between wye ridge distance=1000",
+  ])
+    == [
+      "APPROVED 3",
+      "pump portable set=32 gpm=5 reserve=315",
+      "placed mid portable set=0 gpm=0 reserve=360",
+      "weakest camp",
+      "hose pump wye gpm=5 friction=1 peak=131",
+      "hose wye camp gpm=5 friction=2 peak=131",
+      "hose wye mid gpm=0 friction=0 peak=131",
+      "hose mid ridge gpm=0 friction=0 peak=131",
+      "nozzle camp gpm=5 psi=30 gate=0",
+    ]
+  expect reply_to([
+    "PLAN 3 portable",
+    "hose pump wye 1.5 100 0",
+    "hose wye camp 0.75 50 0",
+    "hose wye ridge 1.5 2000 600",
+    "nozzle camp mop-5 open",
+    "nozzle ridge tip-10 shut",
+  ])[0] == "SECOND-PUMP 3"
+}
