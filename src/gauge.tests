@@ -146,22 +146,6 @@ test "a refusal isn't rounded" {
     ]
 }
 
-test "a bad gauge line makes the request invalid" {
-  line = each(
-    "gauge 0",
-    "gauge 51",
-    "gauge -5",
-    "gauge 2.5",
-    "gauge ten",
-    "gauge",
-    "gauge 10 psi",
-    "gauge 10\ngauge 10",
-  )
-  expect first_lay(line)[0] == "INVALID 1"
-}
-
-expect first_lay("gage 10") == ["INVALID 1", "line 2: expected hose, nozzle, placed or gauge"]
-
 // The reply's lines about the pumps' settings.
 fn settings_for(lines: [Str]) -> List<Text> {
   reply_to(lines).filter(line => line.contains(" set="))

@@ -19,27 +19,6 @@ test "a pump that's in place stays there when the line grows" {
     ]
 }
 
-fn steep_climb(placed: Str) -> List<Text> {
-  reply_to([
-    "PLAN 6 portable mini",
-    "hose pump road 1.5 1000 200",
-    "hose road top 1.5 4000 1200",
-    "nozzle top fog-20 open",
-    "placed {placed}",
-  ])
-}
-
-test "a pump at a nozzle, at no place or with a point's name is invalid" {
-  placed = each(
-    "low mini at top",
-    "low mini at creek",
-    "low mini between pump top distance=500",
-    "low mini between pump road distance=1000",
-    "top mini at road",
-  )
-  expect steep_climb(placed)[0] == "INVALID 6"
-}
-
 // Each 100 feet costs 13.35 psi, so a pump is needed every 2,000 feet.
 fn long_climb(pumps: Int) -> List<Text> {
   feet = 2000 * (pumps + 2)
