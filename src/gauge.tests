@@ -52,7 +52,7 @@ test "both of a proposal's settings are rounded" {
     ]
 }
 
-test "so is each placed pump's" {
+test "each placed pump's setting is rounded for a gauge" {
   expect reply_to([
     "PLAN 3 portable",
     "gauge 10",
@@ -237,7 +237,7 @@ test "a setting that's between the gauge's marks says that it mustn't be rounded
     ]
 }
 
-test "only the pump that's between marks says so" {
+test "only the pump that's between marks says do-not-round" {
   expect reply_to([
     "PLAN 2 portable",
     "gauge 40",

@@ -564,7 +564,7 @@ const every_kind_of_reply: List<Text> = [
   "approved", "at", "beside", "between", "hose-bursts", "hose-flow", "pump-flow", "pump-short",
 ]
 
-test "it agrees on a thousand hills, which between them get every kind of reply" {
+test "the model agrees on hills with round tables, which get every kind of reply" {
   set_time_limit(120s)
   var rng = random.new(1), kinds = Map<Text, Int>()
   for _ in 0..1000 {
@@ -574,7 +574,7 @@ test "it agrees on a thousand hills, which between them get every kind of reply"
   expect kinds.keys().sorted() == every_kind_of_reply
 }
 
-test "it agrees on a thousand more, each with uneven tables of its own" {
+test "the model agrees on hills with uneven tables, which get every kind of reply" {
   set_time_limit(120s)
   var rng = random.new(2), kinds = Map<Text, Int>()
   for _ in 0..1000 {
@@ -585,7 +585,7 @@ test "it agrees on a thousand more, each with uneven tables of its own" {
   expect kinds.keys().sorted() == every_kind_of_reply
 }
 
-test "it agrees on hills where a second pump's valve may be all that's needed" {
+test "the model agrees on hills where a second pump's valve may be all that's needed" {
   set_time_limit(120s)
   var rng = random.new(6), valves = 0
   for index in 0..1000 {
@@ -602,7 +602,7 @@ test "it agrees on hills where a second pump's valve may be all that's needed" {
   expect valves >= 100
 }
 
-test "it agrees on lines that run on through points, of which many are couplings" {
+test "the model agrees on lines that run on through points, of which many are couplings" {
   set_time_limit(120s)
   var rng = random.new(8), at_couplings = 0
   for _ in 0..500 {
@@ -619,7 +619,7 @@ test "it agrees on lines that run on through points, of which many are couplings
   expect at_couplings >= 5
 }
 
-test "it agrees on hills with placed pumps, which also get every kind of reply" {
+test "the model agrees on hills with placed pumps, which also get every kind of reply" {
   set_time_limit(120s)
   is_uphill = each(false, true)
   var rng = random.new(12), kinds = Map<Text, Int>()
@@ -634,7 +634,7 @@ test "it agrees on hills with placed pumps, which also get every kind of reply" 
   expect kinds.keys().sorted() == every_kind_of_reply
 }
 
-test "it agrees where placed pumps' valves hold back a ridge's water" {
+test "the model agrees where placed pumps' valves hold back a ridge's water" {
   set_time_limit(120s)
   var rng = random.new(13), saved = 0
   for index in 0..500 {
@@ -647,7 +647,7 @@ test "it agrees where placed pumps' valves hold back a ridge's water" {
   expect saved >= 20
 }
 
-test "it agrees where rounding a second pump's setting up would cost it a psi of reserve" {
+test "the model agrees where rounding a second pump's setting up would cost it a psi of reserve" {
   legs: List<Leg> = [
     Leg { back: 0, kind: 0, length: 84, rise: -13, tip: 0, is_open: true },
     Leg { back: 1, kind: 1, length: 99, rise: 16, tip: 0, is_open: true },

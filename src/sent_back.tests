@@ -36,7 +36,7 @@ test "a proposal that's sent back is approved, with the same settings" {
   expect sent_back >= 100
 }
 
-test "so is one whose settings were rounded for a gauge" {
+test "a proposal that was rounded for a gauge is approved when it's sent back" {
   set_time_limit(120s)
   var rng = random.new(19), sent_back = 0
   for index in 0..4000 {
@@ -49,7 +49,7 @@ test "so is one whose settings were rounded for a gauge" {
   expect sent_back >= 100
 }
 
-test "so is each one as a line grows, until it has eight placed pumps and gets no more" {
+test "each proposal for a growing line is approved when it's sent back, until eight are placed" {
   set_time_limit(120s)
   var rng = random.new(15), full = 0
   for _ in 0..20 {

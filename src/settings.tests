@@ -112,7 +112,7 @@ test "a stopped pump needs no pressure at its intake" {
   ]
 }
 
-test "one that has to run still does" {
+test "a pump that has to run gets the pressure that its intake needs" {
   expect pump_on_ridge(7, length: 500, ridge: 220, top: 200)[..5] == [
     "SECOND-PUMP 7",
     "pump mini set=59 gpm=10 reserve=51",

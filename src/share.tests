@@ -104,7 +104,7 @@ test "a strong pump beside a weak first one runs alone" {
     == ["pump mini set=0 gpm=0 reserve=120", "placed big engine set=250 gpm=20 reserve=140"]
 }
 
-test "so does a strong spare" {
+test "a strong spare beside a weak first pump runs alone" {
   expect reply_to(["PLAN 4 mini engine", "hose pump top 2.5 1000 200", "nozzle top fog-60 open"])
     == [
       "SECOND-PUMP 4",

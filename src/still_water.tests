@@ -136,7 +136,7 @@ test "whichever pumps stop, every hose holds, and the most that it bears is its 
   expect weighed_down >= 100
 }
 
-test "the same goes for every choice of placed pumps that stop" {
+test "whichever placed pumps stop, every hose holds" {
   set_time_limit(120s)
   (feet, pressure) = each((1, 1), (7, 9))
   var rng = random.new(10), weighed_down = 0
@@ -151,7 +151,7 @@ test "the same goes for every choice of placed pumps that stop" {
   expect weighed_down >= 100
 }
 
-test "the same goes for settings that are rounded for a gauge" {
+test "at settings that are rounded for a gauge, every hose holds" {
   set_time_limit(120s)
   var rng = random.new(18), weighed_down = 0
   for index in 0..2500 {

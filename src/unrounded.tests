@@ -118,7 +118,7 @@ test "with nothing rounded, a plan is still safe, and no figure in it promises t
   expect between_feet >= 100
 }
 
-test "the same goes for a plan with up to eight placed pumps" {
+test "in exact figures, a plan with up to eight placed pumps is still safe" {
   set_time_limit(120s)
   (feet, pressure) = each((1, 1), (9, 7))
   var rng = random.new(11), between_feet = 0
@@ -133,7 +133,7 @@ test "the same goes for a plan with up to eight placed pumps" {
   expect between_feet >= 100
 }
 
-test "the same goes for settings that are rounded for a gauge" {
+test "in exact figures, a plan that was rounded for a gauge is still safe" {
   set_time_limit(120s)
   var rng = random.new(17), between_feet = 0
   for index in 0..5000 {
