@@ -1,4 +1,4 @@
-// Packets that are out of the ordinary: padded, or with the largest figures.
+// Packets that are out of the ordinary: padded, cut short, or with the largest figures.
 import json
 import ./samples { reply_to, sample_tables }
 
@@ -25,6 +25,18 @@ test "a request is answered after a blank line, or the byte order mark that an e
   start = each("\n", "\r\n", "\u{feff}")
   lines = reply_to(["{start}PLAN 7 mini", "hose pump a 1 400 0", "nozzle a tip-10 open"])
   expect lines[..2] == ["APPROVED 7", "pump mini set=60 gpm=10 reserve=50"]
+}
+
+test "a request that has lost a whole branch is answered as a smaller lay" {
+  start: List<Str> = [
+    "PLAN 7 portable",
+    "hose pump wye 1.5 1000 150",
+    "hose wye ridge 1 300 220",
+    "nozzle ridge tip-10 open",
+  ]
+  expect reply_to(start + ["hose wye flank 1 200 120", "nozzle flank fog-20 open"])[..2]
+    == ["APPROVED 7", "pump portable set=205 gpm=30 reserve=75"]
+  expect reply_to(start)[..2] == ["APPROVED 7", "pump portable set=157 gpm=10 reserve=178"]
 }
 
 table Blank | text: Str {

@@ -55,6 +55,28 @@ test "a wye starts the count of couplings again, even if its other branch is shu
   expect lines.has("hose wye spot gpm=0 friction=0 peak=73")
 }
 
+test "a wye that's left out is lost to the count of couplings, but a one-foot stub keeps it" {
+  lay: List<Str> = [
+    "PLAN 3 portable",
+    "hose pump wye 1 1050 250",
+    "hose wye top 1 2000 750",
+    "nozzle top tip-10 open",
+  ]
+  expect reply_to(lay).has("place between wye top distance=650 height=412")
+  expect reply_to(lay + ["hose wye stub 1 1 250", "nozzle stub tip-10 shut"]) == [
+    "SECOND-PUMP 3",
+    "pump portable set=235 gpm=10 reserve=100",
+    "pump2 portable set=237 gpm=10 reserve=118",
+    "place between wye top distance=600 height=400",
+    "weakest top",
+    "hose pump wye gpm=10 friction=27 peak=235",
+    "hose wye pump2 gpm=10 friction=15 peak=127",
+    "hose pump2 top gpm=10 friction=35 peak=237",
+    "hose wye stub gpm=0 friction=0 peak=127",
+    "nozzle top gpm=10 psi=50 gate=0",
+  ]
+}
+
 test "a third pump goes at a coupling that's counted from the placed one" {
   expect reply_to([
     "PLAN 2 portable",

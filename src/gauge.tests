@@ -256,6 +256,44 @@ test "only the pump that's between marks says do-not-round" {
     ]
 }
 
+test "a pump that takes all of the flow says do-not-round, and the stopped one beside it doesn't" {
+  expect reply_to([
+    "PLAN 4 mini",
+    "gauge 10",
+    "hose pump top 0.75 1350 -15",
+    "nozzle top tip-10 open",
+    "placed big engine beside pump",
+  ])
+    == [
+      "APPROVED 4",
+      "pump mini set=0 gpm=0 reserve=120",
+      "placed big engine set=192 gpm=10 reserve=203 do-not-round",
+      "weakest top",
+      "hose pump top gpm=10 friction=149 peak=199",
+      "nozzle top gpm=10 psi=50 gate=0",
+    ]
+}
+
+// At 240 it would have to add 110.91 psi, and its table gives 110.
+test "a spare that can't be rounded says do-not-round" {
+  expect reply_to([
+    "PLAN 5 portable mini",
+    "gauge 20",
+    "hose pump top 1 1000 730",
+    "nozzle top tip-10 open",
+  ])
+    == [
+      "SECOND-PUMP 5",
+      "pump portable set=300 gpm=10 reserve=35",
+      "pump2 mini set=221 gpm=10 reserve=18 do-not-round",
+      "place between pump top distance=500 height=365",
+      "weakest top",
+      "hose pump pump2 gpm=10 friction=13 peak=300",
+      "hose pump2 top gpm=10 friction=13 peak=221",
+      "nozzle top gpm=10 psi=50 gate=0",
+    ]
+}
+
 test "on any hill, each setting is on a mark or says do-not-round, and never both" {
   set_time_limit(120s)
   var rng = random.new(20), warned = Map<Text, Int>()

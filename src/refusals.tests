@@ -99,3 +99,19 @@ test "two pumps side by side that can't carry the flow are refused for the first
     "placed twin mini beside pump",
   ]) == ["REFUSED 7", "pump-flow mini gpm=120"]
 }
+
+// The nozzle needs 100 + 24 + 651 psi.
+test "two pumps that share the flow each get a line in a refusal" {
+  expect reply_to([
+    "PLAN 7 portable",
+    "hose pump top 2.5 3000 1500",
+    "nozzle top fog-60 open",
+    "placed twin portable beside pump",
+  ])
+    == [
+      "REFUSED 7",
+      "pump-short portable gpm=30 needs=775 gives=280",
+      "pump-short portable gpm=30 needs=775 gives=280 name=twin",
+      "hose-bursts pump top peak=775 rated=300",
+    ]
+}

@@ -57,3 +57,24 @@ test "placed pumps are listed in the request's order, and hoses in the line's" {
       "nozzle top gpm=20 psi=100 gate=0",
     ]
 }
+
+test "the spare's line comes after the placed pumps', even if it goes beside the first" {
+  expect reply_to([
+    "PLAN 6 portable",
+    "hose pump road 2.5 1000 350",
+    "hose road top 2.5 1000 500",
+    "nozzle top fog-60 open",
+    "placed rock portable at road",
+  ])
+    == [
+      "SECOND-PUMP 6",
+      "pump portable set=222 gpm=30 reserve=58",
+      "placed rock portable set=174 gpm=60 reserve=58",
+      "pump2 portable set=222 gpm=30 reserve=58",
+      "place beside pump",
+      "weakest top",
+      "hose pump road gpm=60 friction=8 peak=222",
+      "hose road top gpm=60 friction=8 peak=174",
+      "nozzle top gpm=60 psi=100 gate=0",
+    ]
+}

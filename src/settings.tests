@@ -128,3 +128,18 @@ test "a refusal feeds a pump the lesser of its intake's need and what would let 
   expect pump_on_ridge(8, length: 1000, ridge: 600, top: top)
     == ["REFUSED 8", "pump-short mini gpm=10 needs={needs} gives=110"]
 }
+
+// The mini adds under 95 psi to the 186 that reach it.
+test "a pump's table limits what it adds, and not the pressure in its casing" {
+  expect reply_to(["PLAN 2 portable mini", "hose pump top 1 1000 700", "nozzle top tip-10 open"])
+    == [
+      "SECOND-PUMP 2",
+      "pump portable set=285 gpm=10 reserve=50",
+      "pump2 mini set=281 gpm=10 reserve=15",
+      "place between pump top distance=300 height=210",
+      "weakest top",
+      "hose pump pump2 gpm=10 friction=8 peak=285",
+      "hose pump2 top gpm=10 friction=18 peak=281",
+      "nozzle top gpm=10 psi=50 gate=0",
+    ]
+}

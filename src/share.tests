@@ -116,3 +116,16 @@ test "a strong spare beside a weak first pump runs alone" {
       "nozzle top gpm=60 psi=100 gate=0",
     ]
 }
+
+// One mini's table ends at 50 gpm.
+test "a flow that gravity feeds still has to be within the tables of the pumps at the water" {
+  expect reply_to(["PLAN 1 mini", "hose pump low 2.5 1000 -300", "nozzle low fog-60 open"]) == [
+    "SECOND-PUMP 1",
+    "pump mini set=0 gpm=30 reserve=80",
+    "pump2 mini set=0 gpm=30 reserve=80",
+    "place beside pump",
+    "weakest low",
+    "hose pump low gpm=60 friction=8 peak=131",
+    "nozzle low gpm=60 psi=122 gate=22",
+  ]
+}
