@@ -28,58 +28,63 @@ def receive(handheld):
         return handheld.recv(65535).decode()
 
 
-def ask(packet):
-    return receive(send(packet))
+def ask(packet, address="127.0.0.1"):
+    return receive(send(packet, address))
 
 
-def largest_request():
-    """200 stretches and 100,000 feet of hose, all flowing, in 8192 bytes."""
-    points = ["pump"] + [f"point-{number}" for number in range(1, 201)]
-    lines = ["PLAN large portable"]
-    lines += [f"hose {points[i]} {points[i + 1]} 2.5 500 {i // 4}" for i in range(200)]
-    lines += ["nozzle point-200 mop-5 open"]
-    return "\n".join(lines).ljust(8192)
+def ask_within_a_second(packet, address="127.0.0.1"):
+    start = time.monotonic()
+    reply = ask(packet, address)
+    assert time.monotonic() - start < 1
+    return reply
 
 
-def largest_with_pumps(count):
-    """As much hose up a long climb, which takes nine pumps, with some of them in place."""
-    points = ["pump"] + [f"p{number}" for number in range(1, 201)]
-    lines = ["PLAN large portable"]
-    lines += [f"hose {points[i]} {points[i + 1]} 2.5 500 {i * 19}" for i in range(200)]
-    lines += ["nozzle p200 mop-5 open"]
-    for at in range(22, 22 * count + 1, 22):
+def long_line(stretches, rise, prefix="p"):
+    """Hose lines for a chain of 500-foot stretches. 200 of them are all that a request may have.
+
+    The first is level, and each of the others climbs `rise` feet."""
+    points = ["pump"] + [f"{prefix}{number}" for number in range(1, stretches + 1)]
+    return [f"hose {points[i]} {points[i + 1]} 2.5 500 {int(i * rise)}" for i in range(stretches)]
+
+
+def full_packet(lines):
+    """A request with these lines, padded to the 8192 bytes that are allowed."""
+    return "\n".join(["PLAN large portable"] + lines).ljust(8192)
+
+
+def gentle_climb():
+    """All the hose flows, and it takes two pumps. Long names fill most of the packet."""
+    return long_line(200, rise=0.25, prefix="point-") + ["nozzle point-200 mop-5 open"]
+
+
+def steep_climb(placed):
+    """All the hose flows, and it takes nine pumps, with some of them in place."""
+    lines = long_line(200, rise=19) + ["nozzle p200 mop-5 open"]
+    for at in range(22, 22 * placed + 1, 22):
         lines += [f"placed x{at} portable between p{at} p{at + 1} distance=7"]
-    return "\n".join(lines).ljust(8192)
+    return lines
 
 
 def check_largest_with_pumps():
     """With seven placed, every coupling is tried for one more. Eight will do."""
-    for count, verdict in [(7, "SECOND-PUMP"), (8, "APPROVED")]:
-        start = time.monotonic()
-        reply = ask(largest_with_pumps(count))
-        assert time.monotonic() - start < 1
+    for placed, verdict in [(7, "SECOND-PUMP"), (8, "APPROVED")]:
+        reply = ask_within_a_second(full_packet(steep_climb(placed)))
         assert reply.startswith(f"{verdict} large\n"), reply
 
 
 def check_largest_shut_branch():
     """Nearly all the hose is on a shut branch, which needs a valve halfway up."""
-    points = ["pump"] + [f"p{number}" for number in range(1, 200)]
-    lines = ["PLAN large portable", "hose pump camp 2.5 500 0", "nozzle camp mop-5 open"]
-    lines += [f"hose {points[i]} {points[i + 1]} 2.5 500 {i * 5}" for i in range(199)]
-    lines += ["nozzle p199 mop-5 shut"]
-    start = time.monotonic()
-    reply = receive(send("\n".join(lines).ljust(8192), "127.0.0.5"))
-    assert time.monotonic() - start < 1
+    camp = ["hose pump camp 2.5 500 0", "nozzle camp mop-5 open"]
+    branch = long_line(199, rise=5) + ["nozzle p199 mop-5 shut"]
+    reply = ask_within_a_second(full_packet(camp + branch), "127.0.0.5")
     assert reply.startswith("SECOND-PUMP large\n") and "\nplace at p100\n" in reply, reply
 
 
 def check_largest_with_gauge():
     """All nine settings are rounded, whether the ninth pump is proposed or placed."""
-    for count in [7, 8]:
-        packet = f"{largest_with_pumps(count).rstrip()}\ngauge 10".ljust(8192)
-        start = time.monotonic()
-        reply = receive(send(packet, "127.0.0.4"))  # The other checks use up 127.0.0.1's allowance.
-        assert time.monotonic() - start < 1
+    for placed in [7, 8]:
+        # The other checks use up 127.0.0.1's allowance.
+        reply = ask_within_a_second(full_packet(steep_climb(placed) + ["gauge 10"]), "127.0.0.4")
         settings = [int(word[4:]) for word in reply.split() if word.startswith("set=")]
         assert len(settings) == 9 and all(setting % 10 == 0 for setting in settings), reply
 
@@ -95,7 +100,7 @@ def check_requests():
     assert ask("PLAN 7 mini".ljust(65507)) == "INVALID 7\nthe packet is over 8192 bytes\n"
 
     # Many crews ask at once, while the server searches the largest layouts.
-    searches = [send(largest_request()) for _ in range(4)]
+    searches = [send(full_packet(gentle_climb())) for _ in range(4)]
     crews = [send(f"PLAN {i} mini\nhose pump a 1 400 0\nnozzle a tip-10 open") for i in range(50)]
     for i, crew in enumerate(crews):
         assert receive(crew).startswith(f"APPROVED {i}\npump mini set=60 ")
@@ -113,7 +118,7 @@ def check_flood():
     """An address that has used up its allowance takes nothing from another's."""
     large = "PLAN 7 mini".ljust(65507)
     assert any(is_ignored(large, "127.0.0.2") for _ in range(20))
-    assert receive(send(large, "127.0.0.3")).startswith("INVALID 7\n")
+    assert ask(large, "127.0.0.3").startswith("INVALID 7\n")
 
 
 check_bad_tables()
