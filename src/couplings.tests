@@ -1,8 +1,8 @@
 // Where the couplings are. After the worked cases, this unrolls each drawn hill's hoses a foot at a
 // time, as a crew would, and notes where they're joined.
 import random
+import ./asking { ask }
 import ./hills { Extra, Hill, Place, random_camp_below_ridge, random_hill, random_kit, round_kit }
-import ./model { ask }
 import ./samples { reply_to }
 
 // The ridge is 1,570 feet along a line of 100-foot hoses.

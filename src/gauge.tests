@@ -1,7 +1,7 @@
 // Whole requests with a gauge line and their replies, mostly with the sample tables.
 import random
+import ./asking { ask, field }
 import ./hills { random_hill, random_kit, round_kit }
-import ./model { ask, field }
 import ./samples { reply_to }
 
 fn first_lay(second_line: Str) -> List<Text> {

@@ -1,8 +1,8 @@
 // A crew can always leave a pump stopped. So if a lay is approved, it has to be approved with one
 // more pump in place, so long as the water can get past that pump.
 import random
+import ./asking { ask }
 import ./hills { Extra, Hill, Place, random_hill, random_kit, round_kit }
-import ./model { ask }
 
 fn is_approved(hill: Hill) -> Bool { ask(hill).lines[0] == "APPROVED 1" }
 

@@ -1,11 +1,9 @@
 // Compares the replies with a slow model that tries every place and every set of settings. The
 // model sees only a request's and a reply's text, and its pressures are in thousandths of a psi.
-import json
 import random
-import ./answer { answer }
+import ./asking { Reply, ask, field }
 import ./hills { Extra, FewLegs, Hill, Kind, Leg, Model, Pick, Place, Reading, Tip }
 import ./hills { highest_rating, name, random_camp_below_ridge, random_hill, random_kit, round_kit }
-import ./tables { Tables }
 
 // Reads a table, and rounds away from the earlier row.
 fn look_up(rows: [Reading], gpm: Int) -> Int? {
@@ -423,52 +421,6 @@ fn Lay.refusal(self) -> List<Text> {
   lines
 }
 
-pub data Reply { lines: List<Text> }
-
-pub fn Reply.line(self, start: Str) -> Text {
-  @lines.first_where(line => line.starts_with("{start} ")) else panic("a line is missing")
-}
-
-pub fn field(line: Str, key: Str) -> Int {
-  for word in line.words() {
-    if word.strip_prefix("{key}=")?.to_int() is some(value) { return value }
-  }
-
-  panic("a field is missing")
-}
-
-fn point_named(word: Str) -> Int {
-  if word == "pump" { 0 } else { word.to_int() else panic("no such point") }
-}
-
-// Where the spare is sent. None if it isn't.
-pub fn Reply.place(self) -> Place? {
-  if @lines[0] != "SECOND-PUMP 1" { return none }
-  line = @line("place")
-  match line.words().list() {
-    [_, "beside", "pump"] => :beside
-    [_, "at", point] => :at(point_named(point))
-    [_, "between", _, end, _, _] => :along(point_named(end), field(line, "distance"))
-    else => panic("no such place")
-  }
-}
-
-// The hill once the crew has done as the reply says.
-pub fn Reply.carried_out(self, hill: Hill) -> Hill {
-  if @place() is some(place) { hill.with_spare(place) } else { hill }
-}
-
-pub fn Reply.line_of(self, extra: Extra) -> Text {
-  @line(if extra.name == "pump2" { "pump2" } else { "placed {extra.name}" })
-}
-
-// The setting of the first pump, or of the one beside it if the first has no flow.
-pub fn Reply.setting_at_water(self, hill: Hill) -> Int {
-  first = @line("pump")
-  if field(first, "gpm") > 0 { return field(first, "set") }
-  field(@line_of(hill.extra_at(:beside) else panic("some pump draws the water")), "set")
-}
-
 fn Reply.setup(self, lay: Lay) -> Setup {
   settings = lay.nodes.map(node => {
     if node.extra is some(extra) { field(@line_of(extra), "set") } else { 0 }
@@ -494,12 +446,6 @@ fn Reply.is_balanced(self, hill: Hill) -> Bool {
   }
 
   net.all((_, gpm) => gpm == 0)
-}
-
-pub fn ask(hill: Hill) -> Reply {
-  tables = json.decode<Tables>(hill.kit.json())
-  text = answer(tables, hill.packet()) else panic("a request gets a reply")
-  Reply { lines: text.lines().map(line => "{line}") }
 }
 
 // Checks every figure in a reply. Returns its setup, unless it refuses.

@@ -1,7 +1,7 @@
 // Lays a line out a leg at a time, as a crew would, and puts in each pump that it's sent for.
 import random
+import ./asking { ask }
 import ./hills { Extra, Hill, random_hill, random_kit, round_kit }
-import ./model { ask }
 
 // Sends a proposal back as a placed line, at any position among the others. Returns the hill with
 // that pump in, or none if nothing was proposed.

@@ -1,8 +1,8 @@
 // Fills the hoses that a reply lists, shuts every nozzle, stops any of the pumps, and lets the
 // water find its level. It isn't told which point bears on which hose, and it rounds nothing.
 import random
+import ./asking { Reply, ask, field }
 import ./hills { Hill, name, random_hill, random_kit, round_kit }
-import ./model { Reply, ask, field }
 
 // `low` and `high` are its ends' heights, as the psi that so many feet of water weigh.
 data FullHose { from: Text, to: Text, low: F64, high: F64, rating: F64, shown_peak: F64 }

@@ -1,8 +1,8 @@
 // Does as each reply says, on the hill as it was described, and rounds nothing on the way. The
 // model rounds as the server does, so it can't tell whether a rounding is on the safe side.
 import random
+import ./asking { Reply, ask, field }
 import ./hills { Hill, Kind, Model, Reading, name, random_hill, random_kit, round_kit }
-import ./model { Reply, ask, field }
 
 fn psi(thousandths: Int) -> F64 { F64(thousandths) / 1000.0 }
 
