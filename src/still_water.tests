@@ -1,8 +1,8 @@
 // Fills the hoses that a reply lists, shuts every nozzle, stops any of the pumps, and lets the
 // water find its level. It isn't told which point bears on which hose, and it rounds nothing.
-import random
 import ./asking { Reply, ask, field }
-import ./hills { Hill, name, random_hill, random_kit, round_kit }
+import ./draws { Draw, real_size, small }
+import ./hills { Hill, name }
 
 // `low` and `high` are its ends' heights, as the psi that so many feet of water weigh.
 data FullHose { from: Text, to: Text, low: F64, high: F64, rating: F64, shown_peak: F64 }
@@ -121,45 +121,34 @@ fn check_still_water(asked: Hill) -> Bool {
   outcomes[0].any(psi => psi > first)
 }
 
+// It's the water in a high shut branch that can outweigh a pump.
+const with_one_pump = Draw { seed: 5, count: 2500, shapes: [:as_drawn, :high_branches] }
+
+const with_placed_pumps = Draw {
+  seed: 10,
+  count: 1250,
+  shapes: [:uphill, :high_branches],
+  max_placed: 5,
+}
+
+const with_gauges = Draw {
+  seed: 18,
+  count: 2500,
+  shapes: [:high_branches],
+  max_placed: 5,
+  has_plain_third: true,
+  max_step: 50,
+}
+
 test "whichever pumps stop, every hose holds, and the most that it bears is its peak" {
   set_time_limit(120s)
-  (feet, pressure) = each((1, 1), (7, 9))
-  var rng = random.new(5), weighed_down = 0
-  for index in 0..2500 {
-    kit = if index % 2 == 0 { round_kit() } else { random_kit(edit rng) }
-    hill = random_hill(edit rng, kit.scaled(feet, pressure, gpm: 1), max_legs: 7, scale: feet)
-    for variant in [hill, hill.with_high_branches()] {
-      if check_still_water(variant) { weighed_down += 1 }
-    }
-  }
-
-  expect weighed_down >= 100
-}
-
-test "whichever placed pumps stop, every hose holds" {
-  set_time_limit(120s)
-  (feet, pressure) = each((1, 1), (7, 9))
-  var rng = random.new(10), weighed_down = 0
-  for index in 0..1250 {
-    kit = if index % 2 == 0 { round_kit() } else { random_kit(edit rng) }
-    hill = random_hill(edit rng, kit.scaled(feet, pressure, gpm: 1), max_legs: 7, scale: feet)
-    for variant in [hill.uphill(), hill.with_high_branches()] {
-      if check_still_water(variant.with_pumps(edit rng, 5)) { weighed_down += 1 }
-    }
-  }
-
-  expect weighed_down >= 100
-}
-
-test "at settings that are rounded for a gauge, every hose holds" {
-  set_time_limit(120s)
-  var rng = random.new(18), weighed_down = 0
-  for index in 0..2500 {
-    kit = if index % 2 == 0 { round_kit() } else { random_kit(edit rng) }
-    var hill = random_hill(edit rng, kit.scaled(7, 9, gpm: 1), max_legs: 7, scale: 7)
-    if index % 3 > 0 { hill = hill.with_high_branches().with_pumps(edit rng, 5) }
-    if check_still_water(hill.with_gauge(edit rng, 50)) { weighed_down += 1 }
-  }
-
+  (draw, scale) = each(
+    (with_one_pump, small),
+    (with_one_pump, real_size),
+    (with_placed_pumps, small),
+    (with_placed_pumps, real_size),
+    (with_gauges, real_size),
+  )
+  weighed_down = Draw { ..draw, scale, max_legs: 7 }.hills().count(hill => check_still_water(hill))
   expect weighed_down >= 100
 }

@@ -1,8 +1,8 @@
 // Does as each reply says, on the hill as it was described, and rounds nothing on the way. The
 // model rounds as the server does, so it can't tell whether a rounding is on the safe side.
-import random
 import ./asking { Reply, ask, field }
-import ./hills { Hill, Kind, Model, Reading, name, random_hill, random_kit, round_kit }
+import ./draws { Draw, real_and_high, real_size, small }
+import ./hills { Hill, Kind, Model, Reading, name }
 
 fn psi(thousandths: Int) -> F64 { F64(thousandths) / 1000.0 }
 
@@ -105,43 +105,33 @@ fn check_on_the_hill(asked: Hill) -> Bool {
     and hill.legs[end - 1].rise * distance % hill.legs[end - 1].length != 0
 }
 
+const with_one_pump = Draw { seed: 4, count: 5000 }
+
+const with_placed_pumps = Draw {
+  seed: 11,
+  count: 3500,
+  shapes: [:as_drawn, :uphill],
+  max_placed: 8,
+}
+
+const with_gauges = Draw {
+  seed: 17,
+  count: 5000,
+  shapes: [:uphill],
+  max_placed: 8,
+  has_plain_third: true,
+  max_step: 50,
+}
+
 test "with nothing rounded, a plan is still safe, and no figure in it promises too much" {
   set_time_limit(120s)
-  (feet, pressure) = each((1, 1), (7, 9))
-  var rng = random.new(4), between_feet = 0
-  for index in 0..5000 {
-    kit = if index % 2 == 0 { round_kit() } else { random_kit(edit rng) }
-    hill = random_hill(edit rng, kit.scaled(feet, pressure, gpm: 1), scale: feet)
-    if check_on_the_hill(hill) { between_feet += 1 }
-  }
-
-  expect between_feet >= 100
-}
-
-test "in exact figures, a plan with up to eight placed pumps is still safe" {
-  set_time_limit(120s)
-  (feet, pressure) = each((1, 1), (9, 7))
-  var rng = random.new(11), between_feet = 0
-  for index in 0..3500 {
-    kit = if index % 2 == 0 { round_kit() } else { random_kit(edit rng) }
-    hill = random_hill(edit rng, kit.scaled(feet, pressure, gpm: 1), scale: feet)
-    for variant in [hill, hill.uphill()] {
-      if check_on_the_hill(variant.with_pumps(edit rng, 8)) { between_feet += 1 }
-    }
-  }
-
-  expect between_feet >= 100
-}
-
-test "in exact figures, a plan that was rounded for a gauge is still safe" {
-  set_time_limit(120s)
-  var rng = random.new(17), between_feet = 0
-  for index in 0..5000 {
-    kit = if index % 2 == 0 { round_kit() } else { random_kit(edit rng) }
-    var hill = random_hill(edit rng, kit.scaled(7, 9, gpm: 1), scale: 7)
-    if index % 3 > 0 { hill = hill.uphill().with_pumps(edit rng, 8) }
-    if check_on_the_hill(hill.with_gauge(edit rng, 50)) { between_feet += 1 }
-  }
-
+  (draw, scale) = each(
+    (with_one_pump, small),
+    (with_one_pump, real_size),
+    (with_placed_pumps, small),
+    (with_placed_pumps, real_and_high),
+    (with_gauges, real_size),
+  )
+  between_feet = Draw { ..draw, scale }.hills().count(hill => check_on_the_hill(hill))
   expect between_feet >= 100
 }
