@@ -1,8 +1,8 @@
 // Where the couplings are. After the worked cases, this unrolls each drawn hill's hoses a foot at a
 // time, as a crew would, and notes where they're joined.
-import random
 import ./asking { ask }
-import ./hills { Extra, Hill, Place, random_camp_below_ridge, random_hill, random_kit, round_kit }
+import ./draws { Draw, real_and_high, real_size, small }
+import ./hills { Extra, Hill, Place, random_camp_below_ridge }
 import ./samples { reply_to }
 
 // The ridge is 1,570 feet along a line of 100-foot hoses.
@@ -141,17 +141,13 @@ fn check_place(hill: Hill) -> Bool {
 
 test "a second pump is only ever sent to where two hoses are joined" {
   set_time_limit(120s)
-  (feet, pressure) = each((1, 1), (7, 9))
-  var rng = random.new(7), counted_on = 0
-  for index in 0..2500 {
-    var kit = if index % 2 == 0 { round_kit() } else { random_kit(edit rng) }
-
+  draw = Draw { seed: 7, count: 2500, scale: each(small, real_size) }
+  var counted_on = 0
+  for index, drawn in draw.hills() {
     // Two kinds may have the same figures, and still be two kinds.
-    if index % 5 == 0 { kit.kinds[1] = kit.kinds[0] }
-    hill = random_hill(edit rng, kit.scaled(feet, pressure, gpm: 1), scale: feet)
-    for variant in [hill, hill.in_half_sections()] {
-      if check_place(variant) { counted_on += 1 }
-    }
+    var hill = copy drawn
+    if index % 5 == 0 { hill.kit.kinds[1] = hill.kit.kinds[0] }
+    counted_on += [hill, hill.in_half_sections()].count(variant => check_place(variant))
   }
 
   expect counted_on >= 20
@@ -159,14 +155,9 @@ test "a second pump is only ever sent to where two hoses are joined" {
 
 test "among placed pumps, the spare is only ever sent to a joint that's free" {
   set_time_limit(120s)
-  (feet, pressure) = each((1, 1), (9, 7))
-  var rng = random.new(9), counted_on = 0
-  for index in 0..5000 {
-    kit = if index % 2 == 0 { round_kit() } else { random_kit(edit rng) }
-    hill = random_hill(edit rng, kit.scaled(feet, pressure, gpm: 1), scale: feet).uphill()
-    if check_place(hill.with_pumps(edit rng, 4)) { counted_on += 1 }
-  }
-
+  scale = each(small, real_and_high)
+  draw = Draw { seed: 9, count: 5000, scale, shapes: [:uphill], max_placed: 4 }
+  counted_on = draw.hills().count(hill => check_place(hill))
   expect counted_on >= 50
 }
 
@@ -184,19 +175,15 @@ fn check_refusal(hill: Hill) {
 
 test "no lay is refused that would be approved with the spare at some free joint" {
   set_time_limit(120s)
-  var rng = random.new(22), refused = 0
-  for index in 0..500 {
-    kit = if index % 2 == 0 { round_kit() } else { random_kit(edit rng) }
-    for bare in [
-      random_hill(edit rng, kit).with_high_branches(),
-      random_camp_below_ridge(edit rng, kit),
-    ] {
+  var refused = 0
+  Draw { seed: 22, count: 500, shapes: [:high_branches] }.for_each((rng, index, drawn) => {
+    for bare in [drawn, random_camp_below_ridge(edit rng, drawn.kit)] {
       hill = if index % 3 == 0 { bare.with_pumps(edit rng, 3) } else { bare }
       if ask(hill).lines[0] != "REFUSED 1" { continue }
       check_refusal(hill)
       refused += 1
     }
-  }
+  })
 
   expect refused >= 200
 }

@@ -35,6 +35,11 @@ pub data Draw {
   max_step: Int? = none,              // Every hill gets a gauge, with a step of up to this.
 }
 
+// Two hills in three climb all the way, with up to eight pumps in place.
+pub fn climbs(seed: u32, count: Int) -> Draw {
+  Draw { seed, count, shapes: [:uphill], max_placed: 8, has_plain_third: true }
+}
+
 pub fn Draw.hills(self) -> List<Hill> {
   var hills = List<Hill>()
   @for_each((_, _, hill) => hills.push(hill))

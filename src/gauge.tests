@@ -1,7 +1,6 @@
 // Whole requests with a gauge line and their replies, mostly with the sample tables.
-import random
 import ./asking { ask, field }
-import ./hills { random_hill, random_kit, round_kit }
+import ./draws { Draw, climbs, real_size }
 import ./samples { reply_to }
 
 fn first_lay(second_line: Str) -> List<Text> {
@@ -296,12 +295,10 @@ test "a spare that can't be rounded says do-not-round" {
 
 test "on any hill, each setting is on a mark or says do-not-round, and never both" {
   set_time_limit(120s)
-  var rng = random.new(20), warned = Map<Text, Int>()
-  for index in 0..5000 {
-    kit = if index % 2 == 0 { round_kit() } else { random_kit(edit rng) }
-    var hill = random_hill(edit rng, kit.scaled(7, 9, gpm: 1), scale: 7)
-    if index % 3 > 0 { hill = hill.uphill().with_pumps(edit rng, 8) }
-    if index % 5 > 0 { hill = hill.with_gauge(edit rng, 50) }
+  draw = Draw { ..climbs(seed: 20, count: 5000), scale: real_size }
+  var warned = Map<Text, Int>()
+  draw.for_each((rng, index, drawn) => {
+    hill = if index % 5 > 0 { drawn.with_gauge(edit rng, 50) } else { drawn }
     for line in ask(hill).lines {
       if line.contains(" set=") and hill.gauge is some(step) and field(line, "set") % step != 0 {
         expect line.ends_with(" do-not-round")
@@ -310,7 +307,7 @@ test "on any hill, each setting is on a mark or says do-not-round, and never bot
         expect not line.contains("do-not-round")
       }
     }
-  }
+  })
 
   expect warned.keys().sorted() == ["placed", "pump", "pump2"]
   expect warned.all((_, count) => count >= 20)

@@ -1,20 +1,14 @@
 // A crew can always leave a pump stopped. So if a lay is approved, it has to be approved with one
 // more pump in place, so long as the water can get past that pump.
-import random
 import ./asking { ask }
-import ./hills { Extra, Hill, Place, random_hill, random_kit, round_kit }
+import ./draws { Draw }
+import ./hills { Extra, Hill, Place }
 
 fn is_approved(hill: Hill) -> Bool { ask(hill).lines[0] == "APPROVED 1" }
 
 fn approved_hills(seed: u32) -> List<Hill> {
-  var rng = random.new(seed), hills = List<Hill>()
-  for index in 0..5000 {
-    kit = if index % 2 == 0 { round_kit() } else { random_kit(edit rng) }
-    var hill = random_hill(edit rng, kit)
-    if index % 3 > 0 { hill = hill.with_pumps(edit rng, 3) }
-    if is_approved(hill) { hills.push(hill) }
-  }
-
+  draw = Draw { seed, count: 5000, max_placed: 3, has_plain_third: true }
+  hills = draw.hills().filter(hill => is_approved(hill))
   expect hills.size >= 1000
   hills
 }

@@ -1,7 +1,8 @@
 // Lays a line out a leg at a time, as a crew would, and puts in each pump that it's sent for.
 import random
 import ./asking { ask }
-import ./hills { Extra, Hill, random_hill, random_kit, round_kit }
+import ./draws { Draw, climbs, real_and_high, real_size, small }
+import ./hills { Extra, Hill }
 
 // Sends a proposal back as a placed line, at any position among the others. Returns the hill with
 // that pump in, or none if nothing was proposed.
@@ -24,36 +25,32 @@ fn send_back(edit rng: random.Rng, hill: Hill) -> Hill? {
 
 test "a proposal that's sent back is approved, with the same settings" {
   set_time_limit(120s)
-  (feet, pressure) = each((1, 1), (9, 7))
-  var rng = random.new(14), sent_back = 0
-  for index in 0..4000 {
-    kit = if index % 2 == 0 { round_kit() } else { random_kit(edit rng) }
-    var hill = random_hill(edit rng, kit.scaled(feet, pressure, gpm: 1), scale: feet)
-    if index % 3 > 0 { hill = hill.uphill().with_pumps(edit rng, 8) }
+  draw = each(
+    Draw { ..climbs(seed: 14, count: 4000), scale: small },
+    Draw { ..climbs(seed: 14, count: 4000), scale: real_and_high },
+    Draw { ..climbs(seed: 19, count: 4000), scale: real_size, max_step: 50 },
+  )
+  var sent_back = 0
+  draw.for_each((rng, _, hill) => {
     if send_back(edit rng, hill) is not none { sent_back += 1 }
-  }
-
-  expect sent_back >= 100
-}
-
-test "a proposal that was rounded for a gauge is approved when it's sent back" {
-  set_time_limit(120s)
-  var rng = random.new(19), sent_back = 0
-  for index in 0..4000 {
-    kit = if index % 2 == 0 { round_kit() } else { random_kit(edit rng) }
-    var hill = random_hill(edit rng, kit.scaled(7, 9, gpm: 1), scale: 7).with_gauge(edit rng, 50)
-    if index % 3 > 0 { hill = hill.uphill().with_pumps(edit rng, 8) }
-    if send_back(edit rng, hill) is not none { sent_back += 1 }
-  }
+  })
 
   expect sent_back >= 100
 }
 
 test "each proposal for a growing line is approved when it's sent back, until eight are placed" {
   set_time_limit(120s)
-  var rng = random.new(15), full = 0
-  for _ in 0..20 {
-    whole = random_hill(edit rng, round_kit().scaled(7, 9, gpm: 1), max_legs: 60, scale: 7).uphill()
+  draw = Draw {
+    seed: 15,
+    count: 20,
+    kits: :round,
+    scale: real_size,
+    max_legs: 60,
+    shapes: [:uphill],
+  }
+
+  var full = 0
+  draw.for_each((rng, _, whole) => {
     var hill = Hill { ..whole, legs: [] }
     for leg in whole.legs {
       hill.legs.push(leg)
@@ -63,7 +60,7 @@ test "each proposal for a growing line is approved when it's sent back, until ei
 
     expect hill.extras.size <= 8
     if hill.extras.size == 8 and ask(hill).lines[0] == "REFUSED 1" { full += 1 }
-  }
+  })
 
   expect full >= 3
 }

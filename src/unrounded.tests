@@ -1,7 +1,7 @@
 // Does as each reply says, on the hill as it was described, and rounds nothing on the way. The
 // model rounds as the server does, so it can't tell whether a rounding is on the safe side.
 import ./asking { Reply, ask, field }
-import ./draws { Draw, real_and_high, real_size, small }
+import ./draws { Draw, climbs, real_and_high, real_size, small }
 import ./hills { Hill, Kind, Model, Reading, name }
 
 fn psi(thousandths: Int) -> F64 { F64(thousandths) / 1000.0 }
@@ -114,14 +114,7 @@ const with_placed_pumps = Draw {
   max_placed: 8,
 }
 
-const with_gauges = Draw {
-  seed: 17,
-  count: 5000,
-  shapes: [:uphill],
-  max_placed: 8,
-  has_plain_third: true,
-  max_step: 50,
-}
+const with_gauges = Draw { ..climbs(seed: 17, count: 5000), max_step: 50 }
 
 test "with nothing rounded, a plan is still safe, and no figure in it promises too much" {
   set_time_limit(120s)
