@@ -1,8 +1,8 @@
 // Compares the server's replies with those of the slow model in model.tests.
 import random
 import ./asking { Reply, ask, field }
-import ./hills { FewLegs, Hill, Leg, Pick }
-import ./hills { random_camp_below_ridge, random_hill, random_kit, round_kit }
+import ./draws { Draw, Scale, climbs, real_size, small }
+import ./hills { FewLegs, Hill, Leg, Pick, random_kit, round_kit }
 import ./model { Lay, Setup, along_line, best_place, best_setup, lay_of, share_of }
 
 fn Reply.setup(self, lay: Lay) -> Setup {
@@ -96,31 +96,20 @@ const every_kind_of_reply: List<Text> = [
 
 test "the model agrees on hills with round tables, which get every kind of reply" {
   set_time_limit(120s)
-  var rng = random.new(1), kinds = Map<Text, Int>()
-  for _ in 0..1000 {
-    kinds.increment(compare_with_model(random_hill(edit rng, round_kit())))
-  }
-
-  expect kinds.keys().sorted() == every_kind_of_reply
+  hills = Draw { seed: 1, count: 1000, kits: :round }.hills()
+  expect Set.of(hills.map(hill => compare_with_model(hill))) == Set.of(every_kind_of_reply)
 }
 
 test "the model agrees on hills with uneven tables, which get every kind of reply" {
   set_time_limit(120s)
-  var rng = random.new(2), kinds = Map<Text, Int>()
-  for _ in 0..1000 {
-    kit = random_kit(edit rng)
-    kinds.increment(compare_with_model(random_hill(edit rng, kit)))
-  }
-
-  expect kinds.keys().sorted() == every_kind_of_reply
+  hills = Draw { seed: 2, count: 1000, kits: :uneven }.hills()
+  expect Set.of(hills.map(hill => compare_with_model(hill))) == Set.of(every_kind_of_reply)
 }
 
 test "the model agrees on hills where a second pump's valve may be all that's needed" {
   set_time_limit(120s)
-  var rng = random.new(6), valves = 0
-  for index in 0..1000 {
-    kit = if index % 2 == 0 { round_kit() } else { random_kit(edit rng) }
-    hill = random_camp_below_ridge(edit rng, kit)
+  var valves = 0
+  for hill in Draw { seed: 6, count: 1000, ground: :camp_below_ridge }.hills() {
     is_proposed = compare_with_model(hill) is "at" | "between"
 
     // One pump would do, but for the ridge.
@@ -134,9 +123,9 @@ test "the model agrees on hills where a second pump's valve may be all that's ne
 
 test "the model agrees on lines that run on through points, of which many are couplings" {
   set_time_limit(120s)
-  var rng = random.new(8), at_couplings = 0
-  for _ in 0..500 {
-    var hill = random_hill(edit rng, round_kit()).in_half_sections()
+  var at_couplings = 0
+  for drawn in Draw { seed: 8, count: 500, kits: :round }.hills() {
+    var hill = drawn.in_half_sections()
     for edit leg in hill.legs { leg.back = 0 }
 
     // The kinds differ only in name, which still starts the count again.
@@ -151,27 +140,22 @@ test "the model agrees on lines that run on through points, of which many are co
 
 test "the model agrees on hills with placed pumps, which also get every kind of reply" {
   set_time_limit(120s)
-  is_uphill = each(false, true)
-  var rng = random.new(12), kinds = Map<Text, Int>()
-  for index in 0..1500 {
-    kit = if index % 2 == 0 { round_kit() } else { random_kit(edit rng) }
-    var hill = random_hill(edit rng, kit)
-    if is_uphill { hill = hill.uphill() }
-    if index % 3 == 0 { hill = hill.in_half_sections() }
-    kinds.increment(compare_with_model(hill.with_pumps(edit rng, 3)))
-  }
+  draw = Draw { seed: 12, count: 1500, shapes: [each(:as_drawn, :uphill)] }
+  var kinds = Set<Text>()
+  draw.for_each((rng, index, drawn) => {
+    bare = if index % 3 == 0 { drawn.in_half_sections() } else { drawn }
+    kinds.add(compare_with_model(bare.with_pumps(edit rng, 3)))
+  })
 
-  expect kinds.keys().sorted() == every_kind_of_reply
+  expect kinds == Set.of(every_kind_of_reply)
 }
 
 test "the model agrees where placed pumps' valves hold back a ridge's water" {
   set_time_limit(120s)
-  var rng = random.new(13), saved = 0
-  for index in 0..500 {
-    kit = if index % 2 == 0 { round_kit() } else { random_kit(edit rng) }
-    hill = random_camp_below_ridge(edit rng, kit)
-    is_approved = compare_with_model(hill.with_pumps(edit rng, 3)) == "approved"
-    if is_approved and best_setup(hill) is none { saved += 1 }
+  var saved = 0
+  for hill in Draw { seed: 13, count: 500, ground: :camp_below_ridge, max_placed: 3 }.hills() {
+    is_approved = compare_with_model(hill) == "approved"
+    if is_approved and best_setup(Hill { ..hill, extras: [] }) is none { saved += 1 }
   }
 
   expect saved >= 20
@@ -188,19 +172,9 @@ test "the model agrees where rounding a second pump's setting up would cost it a
 }
 
 // Such hills have too many setups to try, so this doesn't show that the place is the best.
-fn check_large_hills(
-  count: Int,
-  max_legs: Int,
-  feet: Int,
-  psi: Int,
-  gpm: Int,
-  max_placed: Int = 0,
-) {
-  var rng = random.new(3), verdicts = Map<Text, Int>()
-  for _ in 0..count {
-    kit = random_kit(edit rng).scaled(feet, psi, gpm)
-    var hill = random_hill(edit rng, kit, max_legs, feet)
-    if max_placed > 0 { hill = hill.with_pumps(edit rng, max_placed) }
+fn check_large_hills(count: Int, max_legs: Int, scale: Scale, max_placed: Int? = none) {
+  var verdicts = Map<Text, Int>()
+  for hill in Draw { seed: 3, count, kits: :uneven, scale, max_legs, max_placed }.hills() {
     reply = ask(hill)
     _ = check_figures(hill, reply)
     verdicts.increment(reply.lines[0])
@@ -209,24 +183,27 @@ fn check_large_hills(
   expect verdicts.keys().sorted() == ["APPROVED 1", "REFUSED 1", "SECOND-PUMP 1"]
 }
 
+// The tables cover the flow of the many nozzles that 25 legs can have.
+const real_size_with_flow = Scale { ..real_size, gpm: 7 }
+
 test "the figures are right on hills of a real size" {
   set_time_limit(120s)
-  check_large_hills(300, max_legs: 25, feet: 7, psi: 9, gpm: 7)
+  check_large_hills(300, max_legs: 25, scale: real_size_with_flow)
 }
 
 test "the figures are right on hills with very many branches" {
   set_time_limit(120s)
-  check_large_hills(40, max_legs: 150, feet: 3, psi: 9, gpm: 61)
+  check_large_hills(40, max_legs: 150, scale: Scale { feet: 3, psi: 9, gpm: 61 })
 }
 
 test "the figures are right with huge lengths, heights and pressures" {
   set_time_limit(120s)
-  check_large_hills(100, max_legs: 5, feet: 125, psi: 131, gpm: 2)
+  check_large_hills(100, max_legs: 5, scale: Scale { feet: 125, psi: 131, gpm: 2 })
 }
 
 test "the figures are right on hills of a real size, with up to eight placed pumps" {
   set_time_limit(120s)
-  check_large_hills(600, max_legs: 25, feet: 7, psi: 9, gpm: 7, max_placed: 8)
+  check_large_hills(600, max_legs: 25, scale: real_size_with_flow, max_placed: 8)
 }
 
 // Every way to round up some of a setup's settings and leave the rest. The last rounds them all.
@@ -273,13 +250,10 @@ fn compare_rounding(hill: Hill) -> Text {
 
 test "with a gauge, every setting that can safely be rounded is, and the figures follow" {
   set_time_limit(120s)
-  (feet, psi, widest_step) = each((1, 1, 8), (7, 9, 50))
-  var rng = random.new(16), kinds = Map<Text, Int>()
-  for index in 0..3000 {
-    kit = if index % 2 == 0 { round_kit() } else { random_kit(edit rng) }
-    var hill = random_hill(edit rng, kit.scaled(feet, psi, gpm: 1), scale: feet)
-    if index % 3 > 0 { hill = hill.uphill().with_pumps(edit rng, 8) }
-    kinds.increment(compare_rounding(hill.with_gauge(edit rng, widest_step)))
+  (scale, max_step) = each((small, 8), (real_size, 50))
+  var kinds = Map<Text, Int>()
+  for hill in Draw { ..climbs(seed: 16, count: 3000), scale, max_step }.hills() {
+    kinds.increment(compare_rounding(hill))
   }
 
   expect kinds.keys().sorted() == ["all", "none", "refused", "some"]
