@@ -1,10 +1,12 @@
-// A layout with its pumps set, and the test of whether that's safe.
+// A layout with its pumps set, and the figures that follow. safety.stet says whether it's safe.
+part plan/peaks, plan/duties, plan/nozzles
+
 import ./flow { Flow }
 import ./layout { Layout, Stretch }
 import ./pressure { Pumping, are_pressures, flowing_drops, pressures, sent_on, standing_drops }
 import ./tables { Pump }
 import ./units { Gpm, Psi, Setting, round_down }
-import ./weight { are_tops, bears_on, water_tops }
+import ./weight { are_tops, water_tops, weighs_at_most }
 
 pub type Plan {
   pub readonly flow: Flow,
@@ -42,18 +44,6 @@ pub spec fn hoses_hold(plan: Plan, psi: [Psi]) -> Bool {
       sent_on(plan.pumping, feed.from, psi[feed.from]) <= feed.hose.rated_psi
         and psi[at] <= feed.hose.rated_psi
         and weighs_at_most(plan.flow.layout, feed, at, feed.hose.rated_psi.units)
-    }
-  }
-}
-
-// No water that bears on `feed`, which ends at the point `at`, puts more than `limit` on either
-// end. That's in thousandths of a psi.
-spec fn weighs_at_most(layout: Layout, feed: Stretch, at: Int, limit: Int) -> Bool {
-  points = layout.points
-  0 <= at < points.size and feed.from < points.size and every source, point in points {
-    if bears_on(layout, source, at) {
-      point.elevation.most.units - points[feed.from].elevation.least.units <= limit
-        and point.elevation.most.units - points[at].elevation.least.units <= limit
     }
   }
 }
@@ -156,34 +146,6 @@ fn Plan.starves_a_point(self) -> Bool {
   any at, psi in @flowing { need(@flow, at) is some(least) and psi < least }
 }
 
-pub spec fn bears_at_most(plan: Plan, feed: Stretch, at: Int, limit: Int) -> Bool {
-  highest_in(plan, plan.standing, feed, at).units <= limit
-    and weighs_at_most(plan.flow.layout, feed, at, limit)
-}
-
-// The highest pressure in `feed`, which is the stretch that ends at the point `at`.
-pub fn Plan.peak(self, feed: Stretch, at: Size) -> Psi {
-  // It's the least figure that covers both the running pumps and the water above.
-  claim every limit: Int {
-    (result.units <= limit) == bears_at_most(self, feed, at, limit)
-  }
-
-  points = @flow.layout.points
-  bottom = min(points[feed.from].elevation.least, points[at].elevation.least)
-  max(@pumped_peak(feed, at), @tops[at] - bottom)
-}
-
-// The highest pressure that the running pumps put in that stretch.
-fn Plan.pumped_peak(self, feed: Stretch, at: Size) -> Psi {
-  max(@pumping.leaving(feed.from, @standing[feed.from]), @standing[at])
-}
-
-// The pressure at whichever end of that stretch has more.
-spec fn highest_in(plan: Plan, psi: [Psi], feed: Stretch, at: Int) -> Psi {
-  start = psi.get(feed.from) else 0
-  max(sent_on(plan.pumping, feed.from, start), psi.get(at) else 0)
-}
-
 // Whichever nozzles the crew shuts and whichever pumps stop, the pumps put no more in a hose than
 // its peak allows for.
 pub proof fn no_peak_is_passed(plan: Plan, drops: [Psi], now: Pumping, psi: [Psi]) {
@@ -199,64 +161,10 @@ pub proof fn no_peak_is_passed(plan: Plan, drops: [Psi], now: Pumping, psi: [Psi
   prove every at in 0..psi.size { psi[at] <= plan.standing[at] }
 }
 
-// How far the peak stays below the hose's rating. It's negative if the hose would burst.
-pub fn Plan.hose_margin(self, feed: Stretch, at: Size) -> Psi {
-  feed.hose.rated_psi - @peak(feed, at)
-}
-
 fn Plan.bursts_a_hose(self) -> Bool {
   claim result == not hoses_hold(self, @standing)
 
   any at, point in @flow.layout.points { point.feed is some(feed) and @hose_margin(feed, at) < 0 }
-}
-
-// What a pump is asked to do, and the most pressure that it can add at that flow.
-pub data Duty { setting: Setting, gpm: Gpm, added: Psi, capacity: Psi? }
-
-// The pressure that the pump has to spare. None if it can't do this duty.
-pub fn Duty.reserve(self) -> Psi? {
-  claim if result is some(spare) { spare >= 0 and @capacity == @added + spare }
-  claim (result is none) == not (@capacity is some(most) and @added <= most)
-
-  capacity = try @capacity
-  if @added <= capacity { capacity - @added } else { none }
-}
-
-// The same, for a duty in a safe plan.
-pub fn Duty.safe_reserve(self) -> Psi { @reserve() else panic("the pumps of a safe plan cope") }
-
-// The first pump is left stopped, since the one beside it takes all of the flow.
-pub spec fn is_first_idle(plan: Plan) -> Bool { 0 < plan.pumping.share == plan.flow.gpm[0] }
-
-pub fn Plan.first_duty(self) -> Duty {
-  gpm = @flow.gpm[0] - @pumping.share
-  setting = if gpm == 0 and @pumping.share > 0 { 0 } else { @pumping.setting }
-  Duty { setting, gpm, added: Psi(setting), capacity: @flow.layout.pump.capacity_at(gpm) }
-}
-
-// None if there's no pump beside the first.
-fn Plan.twin_duty(self) -> Duty? {
-  twin = try @flow.layout.twin
-  gpm = @pumping.share
-  setting = if gpm == 0 { 0 } else { @pumping.setting }
-  Duty { setting, gpm, added: Psi(setting), capacity: twin.model.capacity_at(gpm) }
-}
-
-// None if there's no pump in the line at this point.
-fn Plan.relay_duty(self, at: Size) -> Duty? {
-  relay = try @flow.layout.points[at].relay
-  Duty {
-    setting: @pumping.relay_setting(at),
-    gpm: @flow.gpm[at],
-    added: @pumping.leaving(at, @flowing[at]) - @flowing[at],
-    capacity: relay.model.capacity_at(@flow.gpm[at]),
-  }
-}
-
-// None if there's no placed pump or spare of this name.
-pub fn Plan.duty_of(self, name: Str) -> Duty? {
-  if @flow.layout.twin?.name == name { return @twin_duty() }
-  @relay_duty(try @flow.layout.points.find_where(point => point.relay?.name == name))
 }
 
 fn Plan.starves_a_pump(self) -> Bool {
@@ -281,54 +189,6 @@ fn Plan.overworks_a_pump(self) -> Bool {
     or any at, gpm in @flow.gpm {
       gpm > 0 and @relay_duty(at) is some(duty) and duty.reserve() is none
     }
-}
-
-// How much more than its rated pressure the open nozzle at a point gets, which the crew gates off.
-// None if no nozzle is open there.
-pub fn Plan.surplus(self, at: Size) -> Psi? {
-  claim result?.units == excess(self, at)
-
-  nozzle = try @flow.layout.points[at].open_nozzle
-  @flowing[at] - nozzle.psi
-}
-
-// The same in thousandths of a psi, for claims.
-spec fn excess(plan: Plan, at: Int) -> Int? {
-  nozzle = try plan.flow.layout.points.get(at)?.open_nozzle
-  psi = try plan.flowing.get(at)
-  psi.units - nozzle.psi.units
-}
-
-// Of the points before `end`, none has a weaker open nozzle, and no earlier one has one as weak.
-spec fn is_weakest(plan: Plan, weakest: Int, end: Int) -> Bool {
-  least = excess(plan, weakest) else return false
-  weakest < end and every at in 0..end {
-    if excess(plan, at) is some(other) { least < other or (least == other and weakest <= at) }
-  }
-}
-
-// The point of the open nozzle that would be the first to fall short.
-pub fn Plan.weakest_nozzle(self) -> Size? {
-  claim if result is some(weakest) {
-    is_weakest(self, weakest, @flowing.size)
-  } else {
-    every point in @flow.layout.points { point.open_nozzle is none }
-  }
-
-  var weakest: (Size, Psi)? = none
-  for at in 0..@flowing.size {
-    invariant if weakest is some((point, least)) {
-      is_weakest(self, point, at) and excess(self, point) == least.units
-    } else {
-      every each in 0..at { @flow.layout.points[each].open_nozzle is none }
-    }
-
-    surplus = @surplus(at) else continue
-    if weakest is some((_, least)) and least <= surplus { continue }
-    weakest = (at, surplus)
-  }
-
-  weakest?.0
 }
 
 // Every pump and every hose has at least `margin` whole psi to spare.

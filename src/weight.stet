@@ -1,6 +1,6 @@
 // The water that stands above a hose. Every hose is full, and any pump may stop, so only the check
 // valves of the pumps in the line hold any of it back.
-import ./layout { Layout }
+import ./layout { Layout, Stretch }
 import ./units { Psi }
 
 // The water for the point `at`, and for the stretch that feeds it, comes through the point `valve`.
@@ -17,6 +17,18 @@ spec fn is_beyond(layout: Layout, valve: Int, at: Int) -> Bool {
 pub spec fn bears_on(layout: Layout, source: Int, at: Int) -> Bool {
   every valve, point in layout.points {
     if point.relay is not none and is_beyond(layout, valve, source) { is_beyond(layout, valve, at) }
+  }
+}
+
+// No water that bears on `feed`, which ends at the point `at`, puts more than `limit` on either
+// end. That's in thousandths of a psi.
+pub spec fn weighs_at_most(layout: Layout, feed: Stretch, at: Int, limit: Int) -> Bool {
+  points = layout.points
+  0 <= at < points.size and feed.from < points.size and every source, point in points {
+    if bears_on(layout, source, at) {
+      point.elevation.most.units - points[feed.from].elevation.least.units <= limit
+        and point.elevation.most.units - points[at].elevation.least.units <= limit
+    }
   }
 }
 
