@@ -2,7 +2,8 @@
 import ./flow { Flow, Overflow }
 import ./gauge { round_settings }
 import ./layout { Layout }
-import ./plan { Plan, Safe, hoses_hold, leaves, pumps_cope }
+import ./plan { Plan }
+import ./safety { Safe, hoses_hold, leaves, pumps_cope }
 import ./second_pump { adds_a_pump, is_past_saving }
 import ./settings { delivers, is_no_higher, meets, safe_is_a_margin }
 import ./share { best_share }

@@ -1,8 +1,9 @@
 // Rounds a plan's settings up to the marks on the pumps' gauges.
 part proofs/gauge
 
-import ./plan { Plan, Safe, hoses_hold, pumps_cope, serves_nozzles }
+import ./plan { Plan }
 import ./pressure { Pumping }
+import ./safety { Safe, hoses_hold, pumps_cope, serves_nozzles }
 import ./units { Step }
 
 // The least multiple of `step` that isn't below the setting.

@@ -3,8 +3,9 @@
 import ./advice { Advice }
 import ./equipment { Unknown }
 import ./layout { Layout }
-import ./plan { Duty, Plan, Safe, is_first_idle }
+import ./plan { Duty, Plan, is_first_idle }
 import ./request { Invalid, PlacedLine, Request, second_pump_name }
+import ./safety { Safe }
 import ./units { Setting, Step, round_down, round_up }
 
 pub fn invalid(id: Str, problem: Invalid) -> Text { "INVALID {id}\n{problem.reason}\n" }

@@ -4,8 +4,8 @@ part proofs/second_pump
 
 import ./flow { Flow, only_one_flow }
 import ./layout { Layout, Placed, Stretch, adds_relay, adds_twin, is_split_of }
-import ./plan { Safe }
 import ./request { max_placed, second_pump_name }
+import ./safety { Safe }
 import ./settings { meets, safe_is_a_margin }
 import ./share { best_share, is_best_share }
 import ./units { Gpm, Length }

@@ -4,9 +4,10 @@ part proofs/settings
 
 import ./flow { Flow }
 import ./layout { Layout, Stretch }
-import ./plan { Plan, Safe, feeds_pumps, leaves, need, serves_nozzles }
-import ./plan { added_at, bears_at_most, can_add, can_supply, has_spare_at, hoses_hold, pumps_cope }
+import ./plan { Plan }
 import ./pressure { Pumping, are_pressures, flowing_drops, sent_on, standing_drops }
+import ./safety { Safe, feeds_pumps, has_spare_at, hoses_hold, leaves, need, pumps_cope }
+import ./safety { serves_nozzles }
 import ./share { is_best_share }
 import ./tables { more_flow_gets_less_pressure }
 import ./units { Gpm, Psi, Setting, round_up }

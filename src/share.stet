@@ -1,6 +1,6 @@
 // Shares the flow between the first pump and one beside it.
 import ./flow { Flow }
-import ./plan { can_supply }
+import ./safety { can_supply }
 import ./units { Gpm, Psi }
 
 // The most pressure that the pumps at the water can give, if one beside the first takes `share`.

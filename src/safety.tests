@@ -1,4 +1,5 @@
 import ./layout { Placed }
+import ./plan { Duty }
 import ./samples { flow_of, layout_of, placed }
 
 // 10 gpm over a ridge or through a gully. Each stretch loses 25 psi, and is rated for 300.

@@ -1,0 +1,61 @@
+// The only way to get a Safe. Each check is proved to agree with one of the promises.
+part of safety
+
+pub fn Safe.of(take plan: Plan) -> Safe? {
+  claim if result is some(safe) {
+    safe.plan == old plan
+  } else {
+    not (serves_nozzles(old plan)
+      and hoses_hold(old plan, (old plan).standing)
+      and pumps_cope(old plan))
+  }
+
+  if starves_a_point(plan) or bursts_a_hose(plan) or overworks_a_pump(plan) { return none }
+  Safe { plan }
+}
+
+fn starves_a_point(plan: Plan) -> Bool {
+  claim result == not serves_nozzles(plan)
+
+  any at, psi in plan.flowing { need(plan.flow, at) is some(least) and psi < least }
+}
+
+// The least pressure that has to arrive at a point. None if no water has to get there.
+pub fn need(flow: Flow, at: Size) -> Psi? {
+  if flow.layout.points[at].open_nozzle is some(nozzle) { return nozzle.psi }
+  if flow.gpm[at] == 0 { none } else { 0 }
+}
+
+fn bursts_a_hose(plan: Plan) -> Bool {
+  claim result == not hoses_hold(plan, plan.standing)
+
+  any at, point in plan.flow.layout.points {
+    point.feed is some(feed) and plan.hose_margin(feed, at) < 0
+  }
+}
+
+fn starves_a_pump(plan: Plan) -> Bool {
+  claim result == not feeds_pumps(plan)
+
+  any at, point in plan.flow.layout.points {
+    is_running = plan.pumping.relay_setting(at) != 0
+    match point.relay {
+      some(relay) if plan.flow.gpm[at] > 0 =>
+        is_running and plan.flowing[at] < relay.model.min_intake_psi
+      else => is_running
+    }
+  }
+}
+
+fn overworks_a_pump(plan: Plan) -> Bool {
+  claim result == not pumps_cope(plan)
+
+  share = plan.pumping.share
+  starves_a_pump(plan)
+    or plan.first_duty().reserve() is none
+    or (share != 0
+      and not (0 < share <= plan.flow.gpm[0] and plan.twin_duty()?.reserve() is not none))
+    or any at, gpm in plan.flow.gpm {
+      gpm > 0 and plan.relay_duty(at) is some(duty) and duty.reserve() is none
+    }
+}
