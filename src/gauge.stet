@@ -3,7 +3,7 @@ part proofs/gauge
 
 import ./plan { Plan }
 import ./pressure { Pumping }
-import ./safety { Safe, hoses_hold, pumps_cope, serves_nozzles }
+import ./safety { Safe, is_safe }
 import ./units { Step }
 
 // The least multiple of `step` that isn't below the setting.
@@ -86,7 +86,7 @@ fn keep_if_safe(edit shown: Safe, take pumping: Pumping) {
   prove every other: Safe {
     if other.plan.flow == plan.flow
         and is_raised_toward(shown.plan.pumping, plan.pumping, other.plan.pumping) {
-      serves_nozzles(plan) and hoses_hold(plan, plan.standing) and pumps_cope(plan)
+      is_safe(plan)
     }
   } by {
     raising_is_safe(shown, plan, other)

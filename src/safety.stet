@@ -12,7 +12,12 @@ import ./weight { weighs_at_most }
 
 // Only one of these can be approved or proposed.
 pub type Safe { pub readonly plan: Plan }
-  claim serves_nozzles(@plan) and hoses_hold(@plan, @plan.standing) and pumps_cope(@plan)
+  claim is_safe(@plan)
+
+// The hoses are judged with every nozzle shut, which `no_hose_ever_bursts` shows is the worst case.
+pub spec fn is_safe(plan: Plan) -> Bool {
+  serves_nozzles(plan) and hoses_hold(plan, plan.standing) and pumps_cope(plan)
+}
 
 // Every open nozzle gets its rated pressure, and its water gets over every ridge on the way.
 pub spec fn serves_nozzles(plan: Plan) -> Bool {
@@ -34,16 +39,7 @@ pub spec fn hoses_hold(plan: Plan, psi: [Psi]) -> Bool {
   }
 }
 
-// Each running pump is fed, and each that water flows through is within its table.
-pub spec fn pumps_cope(plan: Plan) -> Bool {
-  feeds_pumps(plan)
-    and can_supply(plan.flow, plan.pumping.share, plan.flowing[0].units)
-    and every at, point in plan.flow.layout.points {
-      if point.relay is some(relay) and plan.flow.gpm[at] > 0 {
-        can_add(relay.model, plan.flow.gpm[at], added_at(plan, at))
-      }
-    }
-}
+pub spec fn pumps_cope(plan: Plan) -> Bool { feeds_pumps(plan) and is_within_capacity(plan) }
 
 // Each pump in the line that water flows through is stopped, or gets the pressure that its intake
 // needs. Nothing else in the line adds any.
@@ -55,6 +51,16 @@ pub spec fn feeds_pumps(plan: Plan) -> Bool {
       plan.pumping.relay_setting(at) == 0
     }
   }
+}
+
+// Each pump that water flows through is within its table.
+spec fn is_within_capacity(plan: Plan) -> Bool {
+  can_supply(plan.flow, plan.pumping.share, plan.flowing[0].units)
+    and every at, point in plan.flow.layout.points {
+      if point.relay is some(relay) and plan.flow.gpm[at] > 0 {
+        can_add(relay.model, plan.flow.gpm[at], added_at(plan, at))
+      }
+    }
 }
 
 // The pumps at the water can give so many, if one beside the first takes `share` of the flow.

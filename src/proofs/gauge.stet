@@ -19,7 +19,7 @@ spec fn is_raised_toward(base: Pumping, pumping: Pumping, other: Pumping) -> Boo
 proof fn raising_is_safe(base: Safe, plan: Plan, other: Safe) {
   require base.plan.flow == plan.flow, other.plan.flow == plan.flow
   require is_raised_toward(base.plan.pumping, plan.pumping, other.plan.pumping)
-  claim serves_nozzles(plan) and hoses_hold(plan, plan.standing) and pumps_cope(plan)
+  claim is_safe(plan)
 
   spec count = plan.flowing.size
   prove every at in 0..count { plan.flowing[at] >= base.plan.flowing[at] }

@@ -2,15 +2,10 @@
 part of safety
 
 pub fn Safe.of(take plan: Plan) -> Safe? {
-  claim if result is some(safe) {
-    safe.plan == old plan
-  } else {
-    not (serves_nozzles(old plan)
-      and hoses_hold(old plan, (old plan).standing)
-      and pumps_cope(old plan))
-  }
+  claim if result is some(safe) { safe.plan == old plan } else { not is_safe(old plan) }
 
-  if starves_a_point(plan) or bursts_a_hose(plan) or overworks_a_pump(plan) { return none }
+  if starves_a_point(plan) or bursts_a_hose(plan) { return none }
+  if starves_a_pump(plan) or overworks_a_pump(plan) { return none }
   Safe { plan }
 }
 
@@ -48,11 +43,10 @@ fn starves_a_pump(plan: Plan) -> Bool {
 }
 
 fn overworks_a_pump(plan: Plan) -> Bool {
-  claim result == not pumps_cope(plan)
+  claim result == not is_within_capacity(plan)
 
   share = plan.pumping.share
-  starves_a_pump(plan)
-    or plan.first_duty().reserve() is none
+  plan.first_duty().reserve() is none
     or (share != 0
       and not (0 < share <= plan.flow.gpm[0] and plan.twin_duty()?.reserve() is not none))
     or any at, gpm in plan.flow.gpm {
