@@ -4,8 +4,8 @@ import ./gauge { round_settings }
 import ./layout { Layout }
 import ./plan { Plan }
 import ./safety { Safe, hoses_hold, leaves, pumps_cope }
-import ./second_pump { adds_a_pump, is_past_saving }
-import ./settings { delivers, is_no_higher, meets, safe_is_a_margin }
+import ./second_pump { adds_a_pump, best_proposal, is_past_saving }
+import ./settings { best_settings, delivers, is_no_higher, lowest_plan, meets, safe_is_a_margin }
 import ./share { best_share }
 import ./units { Step }
 
@@ -53,9 +53,9 @@ pub fn advise(layout: Layout) -> Advice {
     safe_is_a_margin(other.plan)
   }
 
-  if settings.best_plan(flow, share) is some(safe) { return :approved(safe) }
-  if second_pump.best_plan(flow, share) is some(safe) { return :second_pump(safe) }
-  :refused(settings.lowest_plan(flow, share, none))
+  if best_settings(flow, share) is some(safe) { return :approved(safe) }
+  if best_proposal(flow, share) is some(safe) { return :second_pump(safe) }
+  :refused(lowest_plan(flow, share, none))
 }
 
 // The same advice for pumps whose gauges are marked every `gauge` psi. A refusal isn't rounded.

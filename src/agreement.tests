@@ -10,7 +10,7 @@ fn Reply.setup(self, lay: Lay) -> Setup {
     if node.extra is some(extra) { field(@line_of(extra), "set") } else { 0 }
   })
 
-  Setup { share: share_of(lay.hill), first: @setting_at_water(lay.hill), settings }
+  Setup { share: share_of(lay.hill), at_water: @setting_at_water(lay.hill), settings }
 }
 
 // Going only by the reported figures, what enters each point leaves it.
@@ -51,7 +51,8 @@ fn check_figures(hill: Hill, reply: Reply) -> Setup? {
   expect reply.lines == lay.instructions(setup)
 
   // No pump could be turned down, or stopped, without losing some margin.
-  expect setup.first == 0 or lay.trial(Setup { ..setup, first: setup.first - 1 }).margin < margin
+  expect setup.at_water == 0
+    or lay.trial(Setup { ..setup, at_water: setup.at_water - 1 }).margin < margin
   for at, setting in setup.settings {
     if setting == 0 { continue }
     for lower in [0, setting - 1] {
@@ -209,13 +210,13 @@ test "the figures are right on hills of a real size, with up to eight placed pum
 // Every way to round up some of a setup's settings and leave the rest. The last rounds them all.
 fn Setup.roundings(self, step: Int) -> List<Setup> {
   var setups: List<Setup> = [self]
-  for at, setting in [@first] + @settings {
+  for at, setting in [@at_water] + @settings {
     var mark = 0
     while mark < setting { mark += step }
     if mark == setting { continue }
     for setup in copy setups {
       var rounded = copy setup
-      if at == 0 { rounded.first = mark } else { rounded.settings[at - 1] = mark }
+      if at == 0 { rounded.at_water = mark } else { rounded.settings[at - 1] = mark }
       setups.push(rounded)
     }
   }
@@ -240,7 +241,7 @@ fn compare_rounding(hill: Hill) -> Text {
   var highest = copy setup
   for choice in choices {
     if lay.trial(choice).margin < 0 { continue }
-    highest.first = max(highest.first, choice.first)
+    highest.at_water = max(highest.at_water, choice.at_water)
     for at, setting in choice.settings { highest.settings[at] = max(highest.settings[at], setting) }
   }
 

@@ -26,7 +26,7 @@ pub spec fn is_rounding_of(exact: Plan, shown: Plan, step: Step) -> Bool {
     }
 }
 
-// The first pump, and each at a point before `end`, is set at least as high as in `other`.
+// The pumps at the water, and each at a point before `end`, are set at least as high as in `other`.
 spec fn is_as_high(pumping: Pumping, other: Pumping, end: Int) -> Bool {
   pumping.setting >= other.setting
     and every at in 0..end { pumping.relay_setting(at) >= other.relay_setting(at) }
@@ -50,9 +50,9 @@ pub fn round_settings(exact: Safe, step: Step) -> Safe {
   }
 
   var shown = copy exact
-  first = exact.plan.pumping.setting
-  if first % step != 0 {
-    keep_if_safe(edit shown, Pumping { ..exact.plan.pumping, setting: first.round_up(step) })
+  at_water = exact.plan.pumping.setting
+  if at_water % step != 0 {
+    keep_if_safe(edit shown, Pumping { ..exact.plan.pumping, setting: at_water.round_up(step) })
   }
 
   for at, setting in exact.plan.pumping.relays {

@@ -117,15 +117,15 @@ pub fn share_of(hill: Hill) -> Int {
 }
 
 // `settings` has one for each node, which is 0 unless a pump in the line is there.
-pub data Setup { share: Int, first: Int, settings: List<Int> }
+pub data Setup { share: Int, at_water: Int, settings: List<Int> }
 
 // The water at some spot: its pressure while it flows and once it stands, and the least that any
 // pump or hose had to spare on its way there. `peak` is that of the latest hose.
 pub data Water { flowing: Int, standing: Int, margin: Int, peak: Int = 0 }
 
-fn Lay.source(self, share: Int, first: Int) -> Water {
+fn Lay.source(self, share: Int, at_water: Int) -> Water {
   models = @hill.kit.models
-  (psi, rest) = (first * 1000, @nodes[0].gpm - share)
+  (psi, rest) = (at_water * 1000, @nodes[0].gpm - share)
   var margin = models[@hill.pump].reserve(rest, if rest == 0 { 0 } else { psi })
   if @hill.extra_at(:beside) is some(twin) {
     margin = min(margin, models[twin.model].reserve(share, if share == 0 { 0 } else { psi }))
@@ -173,7 +173,7 @@ pub fn Lay.trial(self, setup: Setup) -> Trial {
   var arriving = List<Water>(), leaving = List<Water>()
   for at, node in @nodes {
     arriving.push(
-      @run(node, if at == 0 { @source(setup.share, setup.first) } else { leaving[node.from] })
+      @run(node, if at == 0 { @source(setup.share, setup.at_water) } else { leaving[node.from] })
     )
     leaving.push(@boost(node, arriving[at], setup.settings[at]))
   }
@@ -196,7 +196,7 @@ fn Search.go_on(edit self, lay: Lay, at: Int, margin: Int) {
   node = lay.nodes[at]
   water = lay.run(
     node,
-    if at == 0 { lay.source(@setup.share, @setup.first) } else { @leaving[node.from] },
+    if at == 0 { lay.source(@setup.share, @setup.at_water) } else { @leaving[node.from] },
   )
   if water.margin < 0 { return }
   for setting in 0..=(if node.extra is none or node.gpm == 0 { 0 } else { highest_rating }) {
@@ -211,7 +211,7 @@ fn Search.go_on(edit self, lay: Lay, at: Int, margin: Int) {
 pub fn best_setup(hill: Hill, to_beat: Int = -1) -> (Setup, Int)? {
   lay = lay_of(hill)
   var search = Search {
-    setup: Setup { share: 0, first: 0, settings: lay.nodes.map(_ => 0) },
+    setup: Setup { share: 0, at_water: 0, settings: lay.nodes.map(_ => 0) },
     leaving: lay.nodes.map(_ => lay.source(0, 0)),
     widest: to_beat,
   }
@@ -223,10 +223,10 @@ pub fn best_setup(hill: Hill, to_beat: Int = -1) -> (Setup, Int)? {
   }
 
   for share in shares {
-    for first in 0..=highest_rating {
+    for at_water in 0..=highest_rating {
       search.setup.share = share
-      search.setup.first = first
-      search.go_on(lay, 0, lay.source(share, first).margin)
+      search.setup.at_water = at_water
+      search.go_on(lay, 0, lay.source(share, at_water).margin)
     }
   }
 
@@ -293,14 +293,14 @@ data Task { model: Pick, setting: Int, gpm: Int, added: Int }
 
 fn Lay.first_task(self, setup: Setup) -> Task {
   gpm = @nodes[0].gpm - setup.share
-  setting = if gpm == 0 { 0 } else { setup.first }
+  setting = if gpm == 0 { 0 } else { setup.at_water }
   Task { model: @hill.pump, setting, gpm, added: setting * 1000 }
 }
 
 fn Lay.task(self, extra: Extra, setup: Setup, arriving: [Water]) -> Task {
   model = extra.model
   at = @nodes.find_where(node => node.extra == extra) else {
-    setting = if setup.share == 0 { 0 } else { setup.first }
+    setting = if setup.share == 0 { 0 } else { setup.at_water }
     return Task { model, setting, gpm: setup.share, added: setting * 1000 }
   }
 
@@ -380,7 +380,12 @@ fn Lay.need_from(self, start: Int) -> Int {
 // Each pump at the lowest setting that serves what it feeds directly. It's worked out as the hand
 // method does, by adding up what each point needs.
 fn Lay.least_setup(self) -> Setup {
-  var setup = Setup { share: share_of(@hill), first: up(@need_at(0)), settings: @nodes.map(_ => 0) }
+  var setup = Setup {
+    share: share_of(@hill),
+    at_water: up(@need_at(0)),
+    settings: @nodes.map(_ => 0),
+  }
+
   for at, node in @nodes {
     if node.extra is none or node.gpm == 0 { continue }
     need = @need_from(at)

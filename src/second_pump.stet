@@ -6,7 +6,7 @@ import ./flow { Flow, only_one_flow }
 import ./layout { Layout, Placed, Stretch, adds_relay, adds_twin, is_split_of }
 import ./request { max_placed, second_pump_name }
 import ./safety { Safe }
-import ./settings { meets, safe_is_a_margin }
+import ./settings { best_settings, meets, safe_is_a_margin }
 import ./share { best_share, is_best_share }
 import ./units { Gpm, Length }
 
@@ -55,7 +55,7 @@ pub spec fn is_past_saving(layout: Layout) -> Bool {
 
 // Tries beside the first pump, and then at each free coupling in the request's order, even on a
 // shut branch. Returns the safe plan with the widest margin, and of equals the first.
-pub fn best_plan(flow: Flow, share: Gpm) -> Safe? {
+pub fn best_proposal(flow: Flow, share: Gpm) -> Safe? {
   proved require is_best_share(flow, share)
   claim if result is some(safe) { adds_a_pump(flow.layout, safe.plan.flow.layout) }
   claim if result is none and flow.layout.placed_count() < 8 { is_past_saving(flow.layout) }
@@ -136,5 +136,5 @@ fn keep_better(edit best: Safe?, flow: Flow, share: Gpm) {
   }
 
   to_beat = best?.margin() else -1
-  best = settings.best_plan(flow, share, to_beat + 1) else return
+  best = best_settings(flow, share, to_beat + 1) else return
 }

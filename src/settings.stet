@@ -6,7 +6,7 @@ import ./flow { Flow }
 import ./layout { Layout, Stretch }
 import ./plan { Plan }
 import ./pressure { Pumping, are_pressures, flowing_drops, sent_on, standing_drops }
-import ./safety { Safe, feeds_pumps, has_spare_at, hoses_hold, leaves, need, pumps_cope }
+import ./safety { Safe, feeds_pumps, has_headroom_at, hoses_hold, leaves, need, pumps_cope }
 import ./safety { serves_nozzles }
 import ./share { is_best_share }
 import ./tables { more_flow_gets_less_pressure }
@@ -32,7 +32,7 @@ pub spec fn meets(plan: Plan, flow: Flow, margin: Size?) -> Bool {
 }
 
 // None if no safe settings leave a margin of at least `least`.
-pub fn best_plan(flow: Flow, share: Gpm, least: Size = 0) -> Safe? {
+pub fn best_settings(flow: Flow, share: Gpm, least: Size = 0) -> Safe? {
   claim if result is some(safe) { safe.plan.flow == flow and safe.plan.pumping.share == share }
 
   // If any settings leave some margin, these leave more, or else the same and are no higher.
@@ -91,20 +91,20 @@ pub fn lowest_plan(flow: Flow, share: Gpm, margin: Size?) -> Plan {
 
   drops = flowing_drops(flow)
   needs = needs_of(flow, drops, margin)
-  var pumping = Pumping { setting: needs.first, share }, psi = List<Psi>()
+  var pumping = Pumping { setting: needs.at_water, share }, psi = List<Psi>()
   for at, point in flow.layout.points {
-    invariant pumping.setting == needs.first and pumping.share == share
+    invariant pumping.setting == needs.at_water and pumping.share == share
     invariant psi.size == at and pumping.relays.size == at
     invariant every each, arriving in psi {
       is_set_for(flow, needs, pumping, each, arriving) and match flow.layout.points[each].feed {
         some(feed) => arriving == sent_on(pumping, feed.from, psi[feed.from]) - drops[each]
-        none => arriving.units == needs.first * 1000
+        none => arriving.units == needs.at_water * 1000
       }
     }
 
     psi.push(match point.feed {
       some(feed) => pumping.leaving(feed.from, psi[feed.from]) - drops[at]
-      none => Psi(needs.first)
+      none => Psi(needs.at_water)
     })
 
     is_running = flow.gpm[at] > 0 and psi[at] < needs.outlets[at]
@@ -126,8 +126,9 @@ pub fn lowest_plan(flow: Flow, share: Gpm, margin: Size?) -> Plan {
   plan
 }
 
-// The first pump's lowest setting, and the least and the most pressure that may leave each point.
-data Needs { first: Setting, outlets: List<Psi>, ceilings: List<Psi?> }
+// The lowest setting for whichever pumps run at the water, and the least and the most pressure that
+// may leave each point.
+data Needs { at_water: Setting, outlets: List<Psi>, ceilings: List<Psi?> }
 
 // Works back from the nozzles.
 fn needs_of(flow: Flow, drops: [Psi], margin: Size?) -> Needs {
@@ -137,14 +138,14 @@ fn needs_of(flow: Flow, drops: [Psi], margin: Size?) -> Needs {
 
   points = flow.layout.points
   ceilings = ceilings_of(flow.layout, standing_drops(flow.layout))
-  var needs = Needs { first: 0, outlets: List.filled(points.size, 0), ceilings }
+  var needs = Needs { at_water: 0, outlets: List.filled(points.size, 0), ceilings }
   for at, point in reverse points {
     invariant are_needs(flow, drops, needs, margin, at)
 
     least = least_arriving(flow, at, needs.outlets[at], needs.ceilings[at], margin) else continue
     match point.feed {
       some(feed) => needs.outlets[feed.from] = max(needs.outlets[feed.from], least + drops[at])
-      none => needs.first = round_up(least)
+      none => needs.at_water = round_up(least)
     }
   }
 
@@ -161,13 +162,13 @@ fn least_arriving(flow: Flow, at: Size, outlet: Psi, ceiling: Psi?, margin: Size
   unaided = max(own, outlet)  // with no pump there, or one that's stopped
   relay = flow.layout.points[at].relay else return unaided
   fed = max(own, relay.model.min_intake_psi)
-  spare = Psi(margin else return min(unaided, fed))
+  headroom = Psi(margin else return min(unaided, fed))
 
   // A pump that would come too near a hose's rating has to stay at 0, and pass on what it gets.
   setting = Psi(round_up(outlet))
-  may_run = not (ceiling is some(highest) and setting + spare > highest)
+  may_run = not (ceiling is some(highest) and setting + headroom > highest)
   match relay.model.capacity_at(flow.gpm[at]) {
-    some(most) if may_run => min(unaided, max(fed, setting + spare - most))
+    some(most) if may_run => min(unaided, max(fed, setting + headroom - most))
     else => unaided
   }
 }

@@ -6,7 +6,7 @@ pub data Duty { setting: Setting, gpm: Gpm, added: Psi, capacity: Psi? }
 
 // The pressure that the pump has to spare. None if it can't do this duty.
 pub fn Duty.reserve(self) -> Psi? {
-  claim if result is some(spare) { spare >= 0 and @capacity == @added + spare }
+  claim if result is some(reserve) { reserve >= 0 and @capacity == @added + reserve }
   claim (result is none) == not (@capacity is some(most) and @added <= most)
 
   capacity = try @capacity

@@ -55,7 +55,7 @@ spec fn are_needs(flow: Flow, drops: [Psi], needs: Needs, margin: Size?, first: 
   drops.size == points.size
     and needs.outlets.size == points.size
     and needs.ceilings.size == points.size
-    and needs.first
+    and needs.at_water
       == (if first == 0 and flow.gpm[0] > 0 {
         needs.arrival_at(flow, 0, margin).ceil_div(1000)
       } else {
@@ -91,7 +91,7 @@ spec fn follows(plan: Plan, drops: [Psi], needs: Needs, margin: Size?) -> Bool {
     and are_needs(plan.flow, drops, needs, margin, 0)
     and are_ceilings(layout, standing_drops(layout), needs.ceilings, 0)
     and drops == flowing_drops(plan.flow)
-    and plan.pumping.setting == needs.first
+    and plan.pumping.setting == needs.at_water
     and every at, arriving in plan.flowing {
       is_set_for(plan.flow, needs, plan.pumping, at, arriving)
     }
@@ -138,7 +138,7 @@ proof fn must_stay_under(other: Plan, drops: [Psi], ceilings: [Psi?], margin: In
   claim is_under(other, ceilings, at, margin)
 
   prove every next in at + 1..drops.size {
-    is_under(other, ceilings, next, margin) and has_spare_at(other, next, margin * 1000)
+    is_under(other, ceilings, next, margin) and has_headroom_at(other, next, margin * 1000)
   } by {
     must_stay_under(other, drops, ceilings, margin, next)
   }
@@ -166,10 +166,10 @@ proof fn must_get(other: Plan, drops: [Psi], needs: Needs, margin: Size?, at: In
   }
 }
 
-// A pump only runs if it's under its ceiling, so the plan is under them all if the first pump is.
+// A pump only runs if it's under its ceiling, so a plan that starts under them stays under.
 proof fn stays_under(plan: Plan, drops: [Psi], needs: Needs, margin: Size, at: Int) {
   require follows(plan, drops, needs, margin), 0 <= at < drops.size
-  require if needs.ceilings[0] is some(most) { (needs.first + margin) * 1000 <= most.units }
+  require if needs.ceilings[0] is some(most) { (needs.at_water + margin) * 1000 <= most.units }
   decreases at
   claim is_under(plan, needs.ceilings, at, margin)
 
@@ -182,11 +182,18 @@ proof fn stays_under(plan: Plan, drops: [Psi], needs: Needs, margin: Size, at: I
 }
 
 // What the settings can't change, such as the weight of the water, is as it is in `other`.
-proof fn keeps_spare(plan: Plan, drops: [Psi], needs: Needs, margin: Size, other: Plan, at: Int) {
+proof fn keeps_headroom(
+  plan: Plan,
+  drops: [Psi],
+  needs: Needs,
+  margin: Size,
+  other: Plan,
+  at: Int,
+) {
   require follows(plan, drops, needs, margin), 0 <= at < drops.size
-  require other.flow == plan.flow, has_spare_at(other, at, margin * 1000)
+  require other.flow == plan.flow, has_headroom_at(other, at, margin * 1000)
   require every each in 0..drops.size { is_under(plan, needs.ceilings, each, margin) }
-  claim has_spare_at(plan, at, margin * 1000)
+  claim has_headroom_at(plan, at, margin * 1000)
 
   if plan.flow.gpm[at] > 0 { gets_enough(plan, drops, needs, margin, at) }
 }
@@ -216,8 +223,8 @@ proof fn is_as_good(plan: Plan, drops: [Psi], needs: Needs, margin: Size?, other
       stays_under(plan, drops, needs, psi, at)
     }
 
-    prove every at in 0..drops.size { has_spare_at(plan, at, psi * 1000) } by {
-      keeps_spare(plan, drops, needs, psi, other, at)
+    prove every at in 0..drops.size { has_headroom_at(plan, at, psi * 1000) } by {
+      keeps_headroom(plan, drops, needs, psi, other, at)
     }
 
     if plan.flow.layout.twin is some(twin) and other.pumping.share > 0 {
@@ -241,7 +248,7 @@ pub proof fn safe_is_a_margin(plan: Plan) {
   claim leaves(plan, 0) == (hoses_hold(plan, plan.standing) and pumps_cope(plan))
 
   if leaves(plan, 0) {
-    prove every at, _ in plan.flow.layout.points { has_spare_at(plan, at, 0) }
+    prove every at, _ in plan.flow.layout.points { has_headroom_at(plan, at, 0) }
   }
 }
 
