@@ -4,6 +4,7 @@ part plan/peaks, plan/duties, plan/nozzles
 import ./flow { Flow }
 import ./layout { Stretch }
 import ./pressure { Pumping, are_pressures, flowing_drops, pressures, sent_on, standing_drops }
+import ./tables { Pump }
 import ./units { Gpm, Psi, Setting }
 import ./weight { are_tops, water_tops, weighs_at_most }
 

@@ -3,7 +3,7 @@
 import ./advice { Advice }
 import ./equipment { Unknown }
 import ./layout { Layout }
-import ./plan { Duty, Plan, is_first_idle }
+import ./plan { Duty, Plan, setting_at_water }
 import ./request { Invalid, PlacedLine, Request, second_pump_name }
 import ./safety { Safe }
 import ./units { Setting, Step, round_down, round_up }
@@ -19,7 +19,7 @@ pub fn unknown(id: Str, names: Unknown) -> Text {
 }
 
 spec fn first_setting(plan: Plan) -> Setting {
-  if is_first_idle(plan) { 0 } else { plan.pumping.setting }
+  setting_at_water(plan, plan.flow.gpm[0] - plan.pumping.share)
 }
 
 pub fn advised(id: Str, asked: Request, advice: Advice) -> Text {

@@ -4,7 +4,7 @@ part safety/checks, safety/margin, proofs/safety
 
 import ./flow { Flow }
 import ./layout { Layout }
-import ./plan { Plan, bears_at_most, highest_in, is_first_idle }
+import ./plan { Plan, bears_at_most, highest_in, setting_at_water }
 import ./pressure { Pumping, are_pressures, sent_on }
 import ./tables { Pump }
 import ./units { Gpm, Psi, round_down }

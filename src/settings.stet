@@ -7,7 +7,7 @@ import ./layout { Layout, Stretch }
 import ./plan { Plan }
 import ./pressure { Pumping, are_pressures, flowing_drops, sent_on, standing_drops }
 import ./safety { Safe, feeds_pumps, has_headroom_at, hoses_hold, leaves, need, pumps_cope }
-import ./safety { serves_nozzles }
+import ./safety { has_headroom_at_water, serves_nozzles }
 import ./share { is_best_share }
 import ./tables { more_flow_gets_less_pressure }
 import ./units { Gpm, Psi, Setting, round_up }

@@ -1,22 +1,7 @@
 // Shares the flow between the first pump and one beside it.
 import ./flow { Flow }
-import ./safety { can_supply }
-import ./units { Gpm, Psi }
-
-// The most pressure that the pumps at the water can give, if one beside the first takes `share`.
-// None if there's no such pump to take it, or a flow is past its pump's table.
-fn supply(flow: Flow, share: Gpm) -> Psi? {
-  proved require share == 0 or 0 < share <= flow.gpm[0]
-  claim every units: Int {
-    can_supply(flow, share, units) == (result is some(most) and units <= most.units)
-  }
-
-  first = try flow.layout.pump.capacity_at(flow.gpm[0] - share)
-  if share == 0 { return first }
-  twin = try flow.layout.twin
-  second = try twin.model.capacity_at(share)
-  if share == flow.gpm[0] { second } else { min(first, second) }
-}
+import ./safety { can_supply, supply }
+import ./units { Gpm }
 
 // No other share lets the pumps at the water give more pressure.
 pub spec fn is_best_share(flow: Flow, share: Gpm) -> Bool {

@@ -16,21 +16,27 @@ pub fn Duty.reserve(self) -> Psi? {
 // The same, for a duty in a safe plan.
 pub fn Duty.safe_reserve(self) -> Psi { @reserve() else panic("the pumps of a safe plan cope") }
 
-// The first pump is left stopped, since the one beside it takes all of the flow.
-pub spec fn is_first_idle(plan: Plan) -> Bool { 0 < plan.pumping.share == plan.flow.gpm[0] }
+// Either pump at the water is left stopped if it takes no flow.
+fn Plan.duty_at_water(self, pump: Pump, gpm: Gpm) -> Duty {
+  claim result.setting == setting_at_water(self, gpm)
+
+  setting = if gpm == 0 { 0 } else { @pumping.setting }
+  Duty { setting, gpm, added: Psi(setting), capacity: pump.capacity_at(gpm) }
+}
+
+// That pump's setting, for claims.
+pub spec fn setting_at_water(plan: Plan, gpm: Gpm) -> Setting {
+  if gpm == 0 { 0 } else { plan.pumping.setting }
+}
 
 pub fn Plan.first_duty(self) -> Duty {
-  gpm = @flow.gpm[0] - @pumping.share
-  setting = if gpm == 0 and @pumping.share > 0 { 0 } else { @pumping.setting }
-  Duty { setting, gpm, added: Psi(setting), capacity: @flow.layout.pump.capacity_at(gpm) }
+  @duty_at_water(@flow.layout.pump, @flow.gpm[0] - @pumping.share)
 }
 
 // None if there's no pump beside the first.
 pub fn Plan.twin_duty(self) -> Duty? {
   twin = try @flow.layout.twin
-  gpm = @pumping.share
-  setting = if gpm == 0 { 0 } else { @pumping.setting }
-  Duty { setting, gpm, added: Psi(setting), capacity: twin.model.capacity_at(gpm) }
+  @duty_at_water(twin.model, @pumping.share)
 }
 
 // None if there's no pump in the line at this point.

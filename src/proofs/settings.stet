@@ -247,6 +247,7 @@ pub proof fn safe_is_a_margin(plan: Plan) {
   require delivers(plan)
   claim leaves(plan, 0) == (hoses_hold(plan, plan.standing) and pumps_cope(plan))
 
+  if pumps_cope(plan) { prove has_headroom_at_water(plan, 0) }
   if leaves(plan, 0) {
     prove every at, _ in plan.flow.layout.points { has_headroom_at(plan, at, 0) }
   }

@@ -46,10 +46,25 @@ fn overworks_a_pump(plan: Plan) -> Bool {
   claim result == not is_within_capacity(plan)
 
   share = plan.pumping.share
-  plan.first_duty().reserve() is none
-    or (share != 0
-      and not (0 < share <= plan.flow.gpm[0] and plan.twin_duty()?.reserve() is not none))
-    or any at, gpm in plan.flow.gpm {
-      gpm > 0 and plan.relay_duty(at) is some(duty) and duty.reserve() is none
-    }
+  can_draw = 0 <= share <= plan.flow.gpm[0]
+    and supply(plan.flow, share) is some(most)
+    and plan.flowing[0] <= most
+  not can_draw or any at, gpm in plan.flow.gpm {
+    gpm > 0 and plan.relay_duty(at) is some(duty) and duty.reserve() is none
+  }
+}
+
+// The most pressure that the pumps at the water can give, if one beside the first takes `share`.
+// None if there's no such pump to take it, or a flow is past its pump's table.
+pub fn supply(flow: Flow, share: Gpm) -> Psi? {
+  proved require share == 0 or 0 < share <= flow.gpm[0]
+  claim every units: Int {
+    can_supply(flow, share, units) == (result is some(most) and units <= most.units)
+  }
+
+  first = try flow.layout.pump.capacity_at(flow.gpm[0] - share)
+  if share == 0 { return first }
+  twin = try flow.layout.twin
+  second = try twin.model.capacity_at(share)
+  if share == flow.gpm[0] { second } else { min(first, second) }
 }
