@@ -119,8 +119,11 @@ fn has_coupling(layout: Layout, at: Size) -> Bool {
 fn flow_through(before: Flow, take layout: Layout) -> Flow {
   claim result.layout == old layout and result.gpm[0] == before.gpm[0]
 
-  after = Flow.through(layout) catch _ { panic("a pump changes no flow") }
-  if after.gpm[0] != before.gpm[0] { panic("a pump changes no flow") }
+  after = Flow.through(layout) catch _ { panic("adding a pump puts no hose past its table") }
+
+  // This can't happen either, but nothing proves that. The check gives the claim above, by which
+  // the best share is still the best with the spare in the line. `is_past_saving` relies on that.
+  if after.gpm[0] != before.gpm[0] { panic("adding a pump doesn't change the demand") }
   after
 }
 

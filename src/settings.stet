@@ -107,6 +107,8 @@ pub fn lowest_plan(flow: Flow, share: Gpm, margin: Size?) -> Plan {
       none => Psi(needs.at_water)
     })
 
+    // There's no need to ask whether a pump is here. Where there's none, `needs_of` has seen to it
+    // that enough arrives. The claim of `delivers` proves that, since it allows no setting there.
     is_running = flow.gpm[at] > 0 and psi[at] < needs.outlets[at]
     pumping.relays.push(if is_running { round_up(needs.outlets[at]) } else { 0 })
   }
@@ -161,8 +163,12 @@ fn least_arriving(flow: Flow, at: Size, outlet: Psi, ceiling: Psi?, margin: Size
   own = try need(flow, at)
   unaided = max(own, outlet)  // with no pump there, or one that's stopped
   relay = flow.layout.points[at].relay else return unaided
-  fed = max(own, relay.model.min_intake_psi)
-  headroom = Psi(margin else return min(unaided, fed))
+  fed = max(own, relay.model.min_intake_psi)  // with one that's running
+
+  // A refusal has no margin to keep. Its pumps get just enough to stop or to run, whichever is
+  // less, so that the reply shows all that each would have to add.
+  some(whole_psi) = margin else return min(unaided, fed)
+  headroom = Psi(whole_psi)
 
   // A pump that would come too near a hose's rating has to stay at 0, and pass on what it gets.
   setting = Psi(round_up(outlet))
