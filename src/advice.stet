@@ -5,7 +5,7 @@ import ./layout { Layout }
 import ./plan { Plan }
 import ./safety { Safe, hoses_hold, leaves, pumps_cope }
 import ./second_pump { adds_a_pump, best_proposal, is_past_saving }
-import ./settings { best_settings, delivers, is_no_higher, lowest_plan, meets, safe_is_a_margin }
+import ./settings { best_settings, delivers, is_no_higher, lowest_plan }
 import ./share { best_share }
 import ./units { Step }
 
@@ -47,12 +47,6 @@ pub fn advise(layout: Layout) -> Advice {
 
   flow = Flow.through(layout) catch problem { return :overflow(problem) }
   share = best_share(flow)
-  prove every other: Safe {
-    if other.plan.flow.layout == layout { meets(other.plan, flow, 0) }
-  } by {
-    safe_is_a_margin(other.plan)
-  }
-
   if best_settings(flow, share) is some(safe) { return :approved(safe) }
   if best_proposal(flow, share) is some(safe) { return :second_pump(safe) }
   :refused(lowest_plan(flow, share, none))

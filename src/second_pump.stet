@@ -2,11 +2,11 @@
 // decides.
 part proofs/second_pump
 
-import ./flow { Flow, only_one_flow }
+import ./flow { Flow }
 import ./layout { Layout, Placed, Stretch, adds_relay, adds_twin, is_split_of }
 import ./request { max_placed, second_pump_name }
 import ./safety { Safe }
-import ./settings { best_settings, meets, safe_is_a_margin }
+import ./settings { best_settings, is_unsafe }
 import ./share { best_share, is_best_share }
 import ./units { Gpm, Length }
 
@@ -130,13 +130,6 @@ fn flow_through(before: Flow, take layout: Layout) -> Flow {
 fn keep_better(edit best: Safe?, flow: Flow, share: Gpm) {
   claim best == old best or (best is some(safe) and safe.plan.flow == flow)
   claim if best is none and is_best_share(flow, share) { is_unsafe(flow.layout) }
-
-  prove every other: Safe {
-    if other.plan.flow.layout == flow.layout { meets(other.plan, flow, 0) }
-  } by {
-    safe_is_a_margin(other.plan)
-    only_one_flow(flow, other.plan.flow)
-  }
 
   to_beat = best?.margin() else -1
   best = best_settings(flow, share, to_beat + 1) else return

@@ -2,12 +2,12 @@
 // with the widest margin, and of those the lowest, working outward from the water.
 part proofs/settings
 
-import ./flow { Flow }
+import ./flow { Flow, only_one_flow }
 import ./layout { Layout, Stretch }
 import ./plan { Plan }
 import ./pressure { Pumping, are_pressures, flowing_drops, sent_on, standing_drops }
 import ./safety { Safe, feeds_pumps, has_headroom_at, hoses_hold, leaves, need, pumps_cope }
-import ./safety { has_headroom_at_water, serves_nozzles }
+import ./safety { has_headroom_at_water, is_safe, serves_nozzles }
 import ./share { is_best_share }
 import ./tables { more_flow_gets_less_pressure }
 import ./units { Gpm, Psi, Setting, round_up }
@@ -25,10 +25,15 @@ pub spec fn is_no_higher(plan: Plan, other: Plan) -> Bool {
 pub spec fn delivers(plan: Plan) -> Bool { serves_nozzles(plan) and feeds_pumps(plan) }
 
 // The plan does that for this flow, and leaves any margin that's given.
-pub spec fn meets(plan: Plan, flow: Flow, margin: Size?) -> Bool {
+spec fn meets(plan: Plan, flow: Flow, margin: Size?) -> Bool {
   plan.flow == flow
     and delivers(plan)
     and if margin is some(psi) { leaves(plan, psi) } else { true }
+}
+
+// No settings make this layout safe.
+pub spec fn is_unsafe(layout: Layout) -> Bool {
+  every other: Plan { other.flow.layout != layout or not is_safe(other) }
 }
 
 // None if no safe settings leave a margin of at least `least`.
@@ -43,6 +48,11 @@ pub fn best_settings(flow: Flow, share: Gpm, least: Size = 0) -> Safe? {
         and (leaves(safe.plan, margin + 1) or is_no_higher(safe.plan, other))
     }
   }
+
+  // Any safe plan leaves a margin of 0, so a search for that finds nothing only if there's none.
+  claim if result is none and least == 0 and is_best_share(flow, share) { is_unsafe(flow.layout) }
+
+  proof safe_plans_meet_zero(flow)
 
   // Each round asks for a psi more than the last one found, and no table goes past 10,000.
   var best: Safe? = none, wanted = least

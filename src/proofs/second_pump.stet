@@ -1,11 +1,6 @@
 // Why the search misses no place for the spare.
 part of second_pump
 
-// No settings make this layout safe.
-spec fn is_unsafe(layout: Layout) -> Bool {
-  every other: Safe { other.plan.flow.layout != layout }
-}
-
 // The spare is no use at any free coupling in the first `feet` of the stretch to a point.
 spec fn fails_along(layout: Layout, spare: Placed, at: Int, feet: Int) -> Bool {
   every other: Safe {

@@ -243,7 +243,7 @@ proof fn leaves_less(plan: Plan, more: Int, less: Int) {
 }
 
 // A plan that delivers the water is safe just if it leaves a margin of 0 or more.
-pub proof fn safe_is_a_margin(plan: Plan) {
+proof fn safe_is_a_margin(plan: Plan) {
   require delivers(plan)
   claim leaves(plan, 0) == (hoses_hold(plan, plan.standing) and pumps_cope(plan))
 
@@ -256,4 +256,13 @@ pub proof fn safe_is_a_margin(plan: Plan) {
 proof fn any_margin_is_safe(plan: Plan, margin: Size) {
   require delivers(plan)
   claim if leaves(plan, margin) { hoses_hold(plan, plan.standing) and pumps_cope(plan) }
+}
+
+proof fn safe_plans_meet_zero(flow: Flow) {
+  claim every other: Plan {
+    if other.flow.layout == flow.layout and is_safe(other) { meets(other, flow, 0) }
+  } by {
+    safe_is_a_margin(other)
+    only_one_flow(flow, other.flow)
+  }
 }
