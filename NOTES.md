@@ -18,7 +18,6 @@ The water:
 - Pressure mustn't fall below 0 at any point that water has to flow through, including a stopped pump's intake. A shut branch needs no pressure, but has to hold what reaches it.
 - The water above a hose is weighed down to the hose's lower end. That weight never helps to serve a nozzle or to feed a pump.
 - Being exactly at a rating, a capacity or a nozzle's pressure is allowed. No margin of safety is added to the tables'.
-- Nothing limits the pressure in a pump's casing. Its table limits only what it adds.
 
 The pumps:
 - A pump in the line never lowers the pressure that reaches it. It's set to 0 if it already gets enough or has no flow, and its valve still counts.
@@ -31,7 +30,6 @@ A request:
 - Names have to match the tables exactly, so `1.50` isn't `1.5`. An unknown spare or shut nozzle is reported even if it wouldn't be used.
 - A request is INVALID if it breaks README.md's rules for its lines, if no nozzle is open, if a hose spans more height than its length or leaves a nozzle, if a pump is at a nozzle or in another's place, or if a point or a placed pump is called `pump`, `pump2` or what another is.
 - A request may have 8,192 bytes of UTF-8, 200 stretches, 100,000 feet of hose, heights within 30,000 feet and an id of 64 bytes. Every line counts toward the bytes. A pump that splits a stretch doesn't make it count as two. If a request's id is missing or too long, the reply's is `?`.
-- Packets are taken to arrive whole, so there's no `END` line.
 
 A reply:
 - It rounds friction, peaks and needs up, and the other pressures down.
